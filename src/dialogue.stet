@@ -1,0 +1,109 @@
+// The rules for one clearance and its replies. Times are seconds since the session began.
+import ./messages { Response }
+
+// A time or a length that a scenario gives. A deadline is the sum of two, so it's an Int.
+pub type Seconds = u32
+
+// How long the pilot has to close a dialogue. Both are counted from when the clearance was sent.
+pub data Windows { normal: Seconds, standby: Seconds } where 0 < normal < standby
+
+pub type Outcome = accepted | refused | timed_out | not_sent
+pub type Status = waiting | standing_by | closed(Outcome)
+
+// What a reply did to its dialogue.
+pub type Effect =
+  | accepted
+  | refused
+  | extended(deadline: Int)
+  | already_extended
+  | already_closed(Outcome)
+
+pub type Dialogue {
+  pub readonly sent_at: Seconds,
+  pub readonly windows: Windows,
+  pub readonly status: Status,
+}
+  // A closed dialogue never changes.
+  claim every method {
+    if old @status is :closed(_) { self == old self }
+  }
+  claim every method { @sent_at == old @sent_at and @windows == old @windows }
+
+pub fn Dialogue.sent(at: Seconds, windows: Windows) -> Dialogue {
+  Dialogue { sent_at: at, windows, status: :waiting }
+}
+
+// The record of a clearance that never reached the aircraft.
+pub fn Dialogue.not_sent(at: Seconds, windows: Windows) -> Dialogue {
+  Dialogue { sent_at: at, windows, status: :closed(:not_sent) }
+}
+
+// Returns the first second at which a reply is late, or none if the dialogue is closed.
+pub fn Dialogue.deadline(self) -> Int? {
+  match @status {
+    :waiting => Int(@sent_at) + @windows.normal
+    :standing_by => Int(@sent_at) + @windows.standby
+    :closed(_) => none
+  }
+}
+
+// The spec's "while its window is open", for claims. It shares no code with what they check.
+pub spec fn Dialogue.is_open_at(self, now: Int) -> Bool {
+  (@status is :waiting and now - @sent_at < @windows.normal)
+    or (@status is :standing_by and now - @sent_at < @windows.standby)
+}
+
+// Closes the dialogue if its window has run out.
+pub fn Dialogue.expire(edit self, now: Int) {
+  claim if old @status is :closed(_) or (old self).is_open_at(now) {
+    self == old self
+  } else {
+    @status == :closed(:timed_out)
+  }
+
+  if @deadline() is some(deadline) and now >= deadline { @status = :closed(:timed_out) }
+}
+
+pub fn Dialogue.answer(edit self, now: Seconds, response: Response) -> Effect {
+  spec is_in_time = (old self).is_open_at(now)
+  claim (result is :accepted) == (is_in_time and response is :wilco)
+  claim if is_in_time {
+    match response {
+      :wilco => @status == :closed(:accepted)
+      :unable => @status == :closed(:refused)
+      :standby => @status == :standing_by
+    }
+  } else {
+    old @status is :closed(_) or @status == :closed(:timed_out)
+  }
+
+  // A STANDBY never costs the pilot time.
+  claim if response is :standby {
+    every later: Int {
+      if later >= now and (old self).is_open_at(later) { @is_open_at(later) }
+    }
+  }
+
+  // No run of STANDBYs keeps a clearance alive past the longer window.
+  claim if result is :accepted { now < @sent_at + @windows.standby }
+
+  // A late reply is turned away here, even if no timer has closed the dialogue yet.
+  @expire(now)
+  if @status is :closed(outcome) { return :already_closed(outcome) }
+
+  match response {
+    :wilco => {
+      @status = :closed(:accepted)
+      :accepted
+    }
+    :unable => {
+      @status = :closed(:refused)
+      :refused
+    }
+    :standby if @status is :standing_by => :already_extended
+    :standby => {
+      @status = :standing_by
+      :extended(Int(@sent_at) + @windows.standby)
+    }
+  }
+}

@@ -1,0 +1,50 @@
+// Sent at 10, so it's due at 70, or at 190 after a STANDBY.
+fn sent_at_10() -> Dialogue { Dialogue.sent(10, Windows { normal: 60, standby: 180 }) }
+
+test "a WILCO is accepted until the second before the deadline" {
+  var dialogue = sent_at_10()
+  expect dialogue.answer(each(10, 69), :wilco) == :accepted
+  expect dialogue.deadline() is none
+}
+
+test "any reply at the deadline or after it is late" {
+  var dialogue = sent_at_10()
+  expect dialogue.answer(each(70, 71, u32.max_value()), each(Response.all))
+    == :already_closed(:timed_out)
+}
+
+test "nothing undoes an UNABLE" {
+  var dialogue = sent_at_10()
+  expect dialogue.answer(20, :unable) == :refused
+  expect dialogue.answer(each(20, 500), each(Response.all)) == :already_closed(:refused)
+}
+
+test "a STANDBY counts from the send, and a second one changes nothing" {
+  var dialogue = sent_at_10()
+  expect dialogue.answer(69, :standby) == :extended(190)
+  expect dialogue.answer(189, :standby) == :already_extended
+  expect dialogue.deadline() == 190
+
+  var too_slow = copy dialogue
+  expect dialogue.answer(189, :wilco) == :accepted
+  expect too_slow.answer(190, :wilco) == :already_closed(:timed_out)
+}
+
+test "silence times out at the deadline" {
+  var dialogue = sent_at_10()
+  dialogue.expire(69)
+  expect dialogue.status == :waiting
+  dialogue.expire(70)
+  expect dialogue.status == :closed(:timed_out)
+}
+
+test "a clearance that wasn't sent can't be accepted" {
+  var dialogue = Dialogue.not_sent(10, Windows { normal: 60, standby: 180 })
+  expect dialogue.answer(11, :wilco) == :already_closed(:not_sent)
+}
+
+test "a deadline may be past the last time that a scenario can give" {
+  last = u32.max_value()
+  var dialogue = Dialogue.sent(last, Windows { normal: last - 1, standby: last })
+  expect dialogue.answer(last, :standby) == :extended(2 * Int(last))
+}
