@@ -1,0 +1,83 @@
+// All of a session's dialogues, by message number, and the timers that close them.
+import ./dialogue { Dialogue, Effect, Seconds, Windows }
+import ./messages { MessageNumber, Reply }
+
+pub data Timer { deadline: Int, number: MessageNumber }
+
+fn rings_before(a: Timer, b: Timer) -> Bool {
+  a.deadline < b.deadline or (a.deadline == b.deadline and a.number < b.number)
+}
+
+pub type Dialogues {
+  pub readonly by_number: Map<MessageNumber, Dialogue> = Map(),
+  // A timer stays here after its dialogue is closed or extended, and is ignored when it rings.
+  timers: Heap<Timer> = Heap(),
+}
+  // A number is never given to another dialogue, and a closed one never changes.
+  claim every method {
+    every number, earlier in old @by_number {
+      @by_number.get(number) is some(later)
+        and later.sent_at == earlier.sent_at
+        and later.windows == earlier.windows
+        and (earlier.status is not :closed(_) or later == earlier)
+    }
+  }
+
+pub fn Dialogues.new() -> Dialogues { Dialogues {} }
+
+pub fn Dialogues.is_used(self, number: MessageNumber) -> Bool { @by_number.has(number) }
+
+pub fn Dialogues.add(edit self, number: MessageNumber, dialogue: Dialogue) {
+  proved require not @is_used(number)
+  claim @by_number.get(number) == dialogue
+  claim @only_changed(number, old @by_number)
+
+  @by_number[number] = dialogue
+  if dialogue.deadline() is some(deadline) {
+    @timers.push(Timer { deadline, number }, rings_before)
+  }
+}
+
+// Returns none if no clearance has had the reply's number.
+pub fn Dialogues.answer(edit self, now: Seconds, reply: Reply) -> Effect? {
+  claim (result == :accepted)
+    == (reply.response is :wilco and (old self).is_open_at(reply.number, now))
+  claim @only_changed(reply.number, old @by_number)
+
+  edit dialogue = @by_number.get(reply.number) else return none
+  effect = dialogue.answer(now, reply.response)
+  if effect is :extended(deadline) {
+    @timers.push(Timer { deadline, number: reply.number }, rings_before)
+  }
+
+  effect
+}
+
+// Times out the dialogue whose window ran out first, and returns its timer. Returns none once no
+// window has run out by `now`.
+pub fn Dialogues.expire_next(edit self, now: Int) -> Timer? {
+  while @timers.peek() is some(next) and next.deadline <= now {
+    timer = @timers.pop(rings_before) else panic("the heap had a first timer")
+    edit dialogue = @by_number.get(timer.number) else panic("a dialogue is never removed")
+    if dialogue.deadline() == timer.deadline {
+      dialogue.expire(timer.deadline)
+      return timer
+    }
+  }
+
+  none
+}
+
+pub spec fn Dialogues.is_open_at(self, number: MessageNumber, now: Int) -> Bool {
+  @by_number.get(number) is some(dialogue) and dialogue.is_open_at(now)
+}
+
+spec fn Dialogues.only_changed(
+  self,
+  number: MessageNumber,
+  earlier: Map<MessageNumber, Dialogue>,
+) -> Bool {
+  every other: MessageNumber {
+    other == number or @by_number.get(other) == earlier.get(other)
+  }
+}
