@@ -13,6 +13,12 @@ pub type Dialogues {
   // A timer stays here after its dialogue is closed or extended, and is ignored when it rings.
   timers: Heap<Timer> = Heap(),
 }
+  // Every open dialogue has a timer for its deadline.
+  claim every number, dialogue in @by_number {
+    if dialogue.deadline() is some(deadline) { @timers.items().has(Timer { deadline, number }) }
+  }
+  claim is_heap(@timers.items(), rings_before)
+
   // A number is never given to another dialogue, and a closed one never changes.
   claim every method {
     every number, earlier in old @by_number {
@@ -56,6 +62,22 @@ pub fn Dialogues.answer(edit self, now: Seconds, reply: Reply) -> Effect? {
 // Times out the dialogue whose window ran out first, and returns its timer. Returns none once no
 // window has run out by `now`.
 pub fn Dialogues.expire_next(edit self, now: Int) -> Timer? {
+  // No dialogue is left waiting past its deadline.
+  claim if result is none {
+    identical(@by_number, old @by_number) and every _, dialogue in @by_number {
+      dialogue.status is :closed(_) or dialogue.is_open_at(now)
+    }
+  }
+
+  // None is timed out early, or at any time but its own deadline.
+  claim if result is some(timer) {
+    timer.deadline <= now
+      and (old self).is_open_at(timer.number, timer.deadline - 1)
+      and not (old self).is_open_at(timer.number, timer.deadline)
+      and @by_number.get(timer.number)?.status == :closed(:timed_out)
+      and @only_changed(timer.number, old @by_number)
+  }
+
   while @timers.peek() is some(next) and next.deadline <= now {
     timer = @timers.pop(rings_before) else panic("the heap had a first timer")
     edit dialogue = @by_number.get(timer.number) else panic("a dialogue is never removed")
