@@ -1,0 +1,92 @@
+// Reads a scenario file, which scripts both sides of a session. README.md describes the format.
+import ./clock
+import ./dialogue { Seconds, Windows }
+import ./messages { Clearance, MessageNumber, Reply, Response }
+
+const default_windows = Windows { normal: 60, standby: 180 }
+
+pub type Message = controller(Clearance) | pilot(Reply)
+pub data Step { at: Seconds, message: Message }
+
+// The steps are in order of time.
+pub type Scenario { pub readonly windows: Windows, pub readonly steps: List<Step> }
+
+pub table Problem   | message: LogLine {
+  not_utf8          | "the line isn't UTF-8"
+  bad_time          | "expected a time in minutes and seconds, such as 1:05"
+  out_of_order      | "this time is earlier than the one before it"
+  bad_speaker       | "expected `controller` or `pilot` after the time"
+  bad_number        | "expected a message number from 0 to 4294967295"
+  no_clearance      | "expected the clearance's text after its number"
+  bad_response      | "expected just WILCO, UNABLE or STANDBY after the number"
+  bad_windows       | "expected two times, as in `windows 1:00 3:00`"
+  empty_window      | "the response window can't be 0:00"
+  short_standby     | "the STANDBY window has to be longer than the response window"
+  misplaced_windows | "`windows` can only be given once, before the first message"
+}
+
+pub data InvalidLine { line_number: Int, problem: Problem }
+
+const byte_order_mark: [u8] = [0xef, 0xbb, 0xbf]
+
+pub fn parse(file: [u8]) -> Scenario {
+  var windows: Windows? = none, steps = List<Step>(), line_number = 0
+  for line in (file.strip_prefix(byte_order_mark) else file).split('\n') {
+    line_number += 1
+    {
+      words = (line.utf8() else fail Problem.not_utf8).words().list()
+      first = words.first() else continue
+      if first.starts_with("#") { continue }
+
+      if first.equals_no_case_ascii("windows") {
+        if windows is not none or not steps.is_empty() { fail Problem.misplaced_windows }
+        windows = parse_windows(words[1..])
+      } else {
+        at = parse_time(first)
+        if steps.last() is some(previous) and at < previous.at { fail Problem.out_of_order }
+        steps.push(Step { at, message: parse_message(words[1..]) })
+      }
+    } catch problem {
+      fail InvalidLine { line_number, problem }
+    }
+  }
+
+  Scenario { windows: windows else default_windows, steps }
+}
+
+fn parse_time(word: Str) -> Seconds { clock.parse(word) else fail Problem.bad_time }
+
+fn parse_windows(words: [Str]) -> Windows {
+  [first, second] = words else fail Problem.bad_windows
+  normal = parse_time(first)
+  standby = parse_time(second)
+  if normal == 0 { fail Problem.empty_window }
+  if standby <= normal { fail Problem.short_standby }
+  Windows { normal, standby }
+}
+
+fn parse_message(words: [Str]) -> Message {
+  speaker = words.first() else fail Problem.bad_speaker
+  match speaker.lower_ascii() {
+    "controller" => :controller(parse_clearance(words[1..]))
+    "pilot" => :pilot(parse_reply(words[1..]))
+    else => fail Problem.bad_speaker
+  }
+}
+
+fn parse_clearance(words: [Str]) -> Clearance {
+  number = leading_number(words) else fail Problem.bad_number
+  if words.size == 1 { fail Problem.no_clearance }
+  Clearance { number, text: words[1..].join(" ") }
+}
+
+fn parse_reply(words: [Str]) -> Reply {
+  number = leading_number(words) else fail Problem.bad_number
+  [_, word] = words else fail Problem.bad_response
+  response = Response.from_name(word.lower_ascii()) else fail Problem.bad_response
+  Reply { number, response }
+}
+
+fn leading_number(words: [Str]) -> MessageNumber? {
+  MessageNumber.of(try (try words.first()).parse_digits(10))
+}

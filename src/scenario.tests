@@ -1,0 +1,69 @@
+const sample = """
+  # A slow pilot.
+  windows 0:30 2:00
+
+  0:05 controller 7 CLIMB TO FL350 #2 IN SEQUENCE
+  0:05 pilot 7 STANDBY
+  """
+
+test "a scenario gives its windows and its steps" {
+  scenario = parse(sample)
+  expect scenario.windows == Windows { normal: 30, standby: 120 }
+  expect scenario.steps == [
+    Step {
+      at: 5,
+      message: :controller(Clearance { number: 7, text: "CLIMB TO FL350 #2 IN SEQUENCE" }),
+    },
+    Step { at: 5, message: :pilot(Reply { number: 7, response: :standby }) },
+  ]
+}
+
+test "an empty scenario has the usual windows" {
+  expect parse("") == Scenario { windows: Windows { normal: 60, standby: 180 }, steps: [] }
+}
+
+test "case, spacing and a Windows editor's marks don't matter" {
+  expect parse("\u{feff}0:00\tController  1  Turn   left\r\n  0:01 PILOT 1 Wilco \r\n")
+    == parse("0:00 controller 1 Turn left\n0:01 pilot 1 WILCO")
+}
+
+test "a mistake is reported with its line" {
+  (line, problem) = each(
+    ("soon pilot 1 WILCO", Problem.bad_time),
+    ("0:09 pilot 1 WILCO", Problem.out_of_order),
+    ("0:10", Problem.bad_speaker),
+    ("0:10 tower 1 WILCO", Problem.bad_speaker),
+    ("0:10 controller", Problem.bad_number),
+    ("0:10 controller CLIMB", Problem.bad_number),
+    ("0:10 pilot -1 WILCO", Problem.bad_number),
+    ("0:10 pilot 4294967296 WILCO", Problem.bad_number),
+    ("0:10 controller 2", Problem.no_clearance),
+    ("0:10 pilot 1", Problem.bad_response),
+    ("0:10 pilot 1 ROGER", Problem.bad_response),
+    ("0:10 pilot 1 WILCO UNABLE", Problem.bad_response),
+    ("windows 1:00 3:00", Problem.misplaced_windows),
+  )
+  expect parse("0:10 controller 1 CLIMB\n\n{line}\n") fails InvalidLine { line_number: 3, problem }
+}
+
+test "windows that make no sense are refused" {
+  (text, problem) = each(
+    ("\nwindows 1:00", Problem.bad_windows),
+    ("\nwindows 60 180", Problem.bad_time),
+    ("\nwindows 0:00 1:00", Problem.empty_window),
+    ("\nwindows 1:00 1:00", Problem.short_standby),
+    ("\nwindows 3:00 1:00", Problem.short_standby),
+    ("windows 1:00 3:00\nwindows 1:00 3:00", Problem.misplaced_windows),
+  )
+  expect parse(text) fails InvalidLine { line_number: 2, problem }
+}
+
+expect parse([0xff]) fails InvalidLine { line_number: 1, problem: :not_utf8 }
+
+test "a damaged file is read or refused, and never panics" (position: u16, new_byte: u8?) {
+  var file = copy sample.bytes
+  index = Int(position) % file.size
+  if new_byte is some(byte) { file[index] = byte } else { file.truncate(index) }
+  scenario = parse(file) catch InvalidLine(_) { return }
+  expect scenario.steps.map(step => step.at).is_sorted()
+}
