@@ -1,0 +1,60 @@
+// The simulated radio. It carries each message as a frame, and keeps the encoder's faults from
+// reaching the rest of the session.
+import reopen
+import runtime
+import tasks
+import ./encoder { Encoder, Frame, Session }
+import ./messages { Clearance, Reply }
+
+// Why a message was lost.
+pub type Fault = crashed | garbled | no_answer | raised(message: Text)
+
+pub data Received { frame: Frame, reply: Reply }
+
+pub type Radio { session: Session }
+
+pub fn Radio.open() -> Radio { Radio { session: reopen.after_crash(() => Session.open()) } }
+
+pub fn Radio.send_clearance(self, clearance: Clearance) -> Frame {
+  with_second_try(() => match Encoder.pack_clearance(@session, clearance) {
+    :ok(frame) => frame
+    :failed(error) => fail Fault.raised(error.message)
+    :malformed => fail Fault.garbled
+    :timed_out | :canceled => fail Fault.no_answer
+  })
+}
+
+// Packs the pilot's reply, and unpacks it at the controller's end.
+pub fn Radio.send_reply(self, reply: Reply) -> Received {
+  // A reply arrives as it was sent, or not at all.
+  claim if succeeds { result.reply == reply }
+
+  with_second_try(() => {
+    frame = match Encoder.pack_reply(@session, reply) {
+      :ok(packed) => packed
+      :failed(error) => fail Fault.raised(error.message)
+      :malformed => fail Fault.garbled
+      :timed_out | :canceled => fail Fault.no_answer
+    }
+
+    match Encoder.unpack_reply(@session, frame, reply) {
+      :ok(decoded) => Received { frame, reply: decoded }
+      :failed(error) => fail Fault.raised(error.message)
+      :malformed => fail Fault.garbled
+      :timed_out | :canceled => fail Fault.no_answer
+    }
+  })
+}
+
+// A fault that the message didn't cause shouldn't change the lesson, so it's tried once more.
+fn with_second_try<R: Copy + Owned>(encode: concurrent fn() -> R fails Fault) -> R {
+  contained(encode) catch _ { contained(encode) }
+}
+
+// A call of the encoder panics if its process dies, or if its answer breaks the guarded claim.
+fn contained<R: Copy + Owned>(encode: concurrent fn() -> R fails Fault) -> R {
+  tasks.isolated(encode) catch tasks.StopReport(_) {
+    broke_claim = runtime.last_stop() is some(stop) and stop.kind == "Ensures"
+    fail if broke_claim { Fault.garbled } else { Fault.crashed }
+  }
+}
