@@ -1,5 +1,5 @@
 // The rules for one clearance and its replies. Times are seconds since the session began.
-import ./messages { Response }
+import ./messages { Clearance, Response }
 
 // A time or a length that a scenario gives. A deadline is the sum of two, so it's an Int.
 pub type Seconds = u32
@@ -19,6 +19,7 @@ pub type Effect =
   | already_closed(Outcome)
 
 pub type Dialogue {
+  pub readonly clearance: Clearance,
   pub readonly sent_at: Seconds,
   pub readonly windows: Windows,
   pub readonly status: Status,
@@ -27,15 +28,17 @@ pub type Dialogue {
   claim every method {
     if old @status is :closed(_) { self == old self }
   }
-  claim every method { @sent_at == old @sent_at and @windows == old @windows }
+  claim every method {
+    @clearance == old @clearance and @sent_at == old @sent_at and @windows == old @windows
+  }
 
-pub fn Dialogue.sent(at: Seconds, windows: Windows) -> Dialogue {
-  Dialogue { sent_at: at, windows, status: :waiting }
+pub fn Dialogue.sent(take clearance: Clearance, at: Seconds, windows: Windows) -> Dialogue {
+  Dialogue { clearance, sent_at: at, windows, status: :waiting }
 }
 
 // The record of a clearance that never reached the aircraft.
-pub fn Dialogue.not_sent(at: Seconds, windows: Windows) -> Dialogue {
-  Dialogue { sent_at: at, windows, status: :closed(:not_sent) }
+pub fn Dialogue.not_sent(take clearance: Clearance, at: Seconds, windows: Windows) -> Dialogue {
+  Dialogue { clearance, sent_at: at, windows, status: :closed(:not_sent) }
 }
 
 // Returns the first second at which a reply is late, or none if the dialogue is closed.

@@ -1,5 +1,9 @@
+const climb = Clearance { number: 1, text: "CLIMB" }
+
 // Sent at 10, so it's due at 70, or at 190 after a STANDBY.
-fn sent_at_10() -> Dialogue { Dialogue.sent(10, Windows { normal: 60, standby: 180 }) }
+fn sent_at_10() -> Dialogue {
+  Dialogue.sent(climb, 10, Windows { normal: 60, standby: 180 })
+}
 
 test "a WILCO is accepted until the second before the deadline" {
   var dialogue = sent_at_10()
@@ -39,12 +43,12 @@ test "silence times out at the deadline" {
 }
 
 test "a clearance that wasn't sent can't be accepted" {
-  var dialogue = Dialogue.not_sent(10, Windows { normal: 60, standby: 180 })
+  var dialogue = Dialogue.not_sent(climb, 10, Windows { normal: 60, standby: 180 })
   expect dialogue.answer(11, :wilco) == :already_closed(:not_sent)
 }
 
 test "a deadline may be past the last time that a scenario can give" {
   last = u32.max_value()
-  var dialogue = Dialogue.sent(last, Windows { normal: last - 1, standby: last })
+  var dialogue = Dialogue.sent(climb, last, Windows { normal: last - 1, standby: last })
   expect dialogue.answer(last, :standby) == :extended(2 * Int(last))
 }

@@ -13,6 +13,8 @@ pub type Dialogues {
   // A timer stays here after its dialogue is closed or extended, and is ignored when it rings.
   timers: Heap<Timer> = Heap(),
 }
+  claim every number, dialogue in @by_number { dialogue.clearance.number == number }
+
   // Every open dialogue has a timer for its deadline.
   claim every number, dialogue in @by_number {
     if dialogue.deadline() is some(deadline) { @timers.items().has(Timer { deadline, number }) }
@@ -23,6 +25,7 @@ pub type Dialogues {
   claim every method {
     every number, earlier in old @by_number {
       @by_number.get(number) is some(later)
+        and later.clearance == earlier.clearance
         and later.sent_at == earlier.sent_at
         and later.windows == earlier.windows
         and (earlier.status is not :closed(_) or later == earlier)
@@ -33,11 +36,12 @@ pub fn Dialogues.new() -> Dialogues { Dialogues {} }
 
 pub fn Dialogues.is_used(self, number: MessageNumber) -> Bool { @by_number.has(number) }
 
-pub fn Dialogues.add(edit self, number: MessageNumber, dialogue: Dialogue) {
-  proved require not @is_used(number)
-  claim @by_number.get(number) == dialogue
-  claim @only_changed(number, old @by_number)
+pub fn Dialogues.add(edit self, dialogue: Dialogue) {
+  proved require not @is_used(dialogue.clearance.number)
+  claim @by_number.get(dialogue.clearance.number) == dialogue
+  claim @only_changed(dialogue.clearance.number, old @by_number)
 
+  number = dialogue.clearance.number
   @by_number[number] = dialogue
   if dialogue.deadline() is some(deadline) {
     @timers.push(Timer { deadline, number }, rings_before)

@@ -1,8 +1,11 @@
+import ./messages { Clearance }
+
 // Opens a dialogue for each pair of a time and a message number.
 fn opened(sends: [(Seconds, MessageNumber)]) -> Dialogues {
   var dialogues = Dialogues.new()
   for (at, number) in sends {
-    dialogues.add(number, Dialogue.sent(at, Windows { normal: 60, standby: 180 }))
+    clearance = Clearance { number, text: "CLIMB" }
+    dialogues.add(Dialogue.sent(clearance, at, Windows { normal: 60, standby: 180 }))
   }
 
   dialogues
