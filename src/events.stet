@@ -1,0 +1,18 @@
+// What happens in a session, as the transcript is told of it.
+import ./dialogue { Effect }
+import ./messages { Clearance, MessageNumber, Reply }
+import ./radio { Fault }
+
+pub type Event =
+  | sent(Clearance, deadline: Int)
+  | number_reused(Clearance)
+  | clearance_lost(Clearance, Fault)
+  | replied(Reply, Effect)
+  | unknown_number(Reply)
+  | reply_lost(Reply, Fault)
+  | timed_out(MessageNumber)
+  | carried_out(Clearance)
+
+pub port Transcript {
+  record(at: Int, event: Event)
+}

@@ -1,0 +1,72 @@
+import glue
+import ./aircraft { SimulatedAircraft }
+import ./encoder { Encoder }
+import ./events { Event }
+import ./messages { MessageNumber }
+
+type Recording { entries: List<(Int, Event)> = [] }
+
+Recording is Transcript {
+  fn record(edit self, at: Int, event: Event) { @entries.push((at, event)) }
+}
+
+with Transcript = Recording {}, Aircraft = SimulatedAircraft.new()
+
+fn rehearse(lines: [Str]) -> Dialogues { play(scenario.parse(lines.join("\n")), Radio.open()) }
+
+fn carried_out() -> List<Clearance> { Aircraft.carry_out.calls.map(call => call.args.clearance) }
+
+fn climb(number: MessageNumber) -> Clearance { Clearance { number, text: "CLIMB" } }
+
+const failure = glue.LibraryError { message: "oops" }
+
+test "a WILCO is logged before its clearance is carried out" {
+  _ = rehearse([
+    "0:00 controller 1 CLIMB",
+    "0:00 controller 2 CLIMB",
+    "0:00 controller 3 CLIMB",
+    "0:10 pilot 1 STANDBY",
+    "0:20 pilot 2 WILCO",
+    "0:30 pilot 2 WILCO",
+    "0:40 pilot 3 UNABLE",
+    "0:50 pilot 3 WILCO",
+    "2:59 pilot 1 WILCO",
+  ])
+  expect carried_out() == [climb(2), climb(1)]
+  expect before Aircraft.carry_out(clearance) {
+    Transcript.record(
+      event: :replied(Reply { number: clearance.number, response: :wilco }, :accepted)
+    ) called
+  }
+}
+
+test "a timeout comes before a reply in the same second, and the clock runs on at the end" {
+  _ = rehearse(["0:00 controller 1 CLIMB", "0:30 controller 2 CLIMB", "1:00 pilot 1 WILCO"])
+  expect Transcript.entries[2..] == [
+    (60, :timed_out(1)),
+    (60, :replied(Reply { number: 1, response: :wilco }, :already_closed(:timed_out))),
+    (90, :timed_out(2)),
+  ]
+  expect Aircraft.carry_out never called
+}
+
+test "a number keeps its first clearance" {
+  _ = rehearse(["0:00 controller 1 CLIMB", "0:10 controller 1 DESCEND", "0:20 pilot 1 WILCO"])
+  expect carried_out() == [climb(1)]
+  expect Encoder.pack_clearance.calls.size == 1
+}
+
+test "a lost clearance's WILCO doesn't carry out another" {
+  for _ in 0..2 { Encoder.pack_clearance.answer_next(:failed(failure)) }
+  session = rehearse(["0:00 controller 1 CLIMB", "0:10 controller 1 DESCEND", "0:20 pilot 1 WILCO"])
+  expect session.by_number.get(1)?.status == :closed(:not_sent)
+  expect Aircraft.carry_out never called
+}
+
+test "a lost reply leaves its dialogue as it was" {
+  for _ in 0..2 { Encoder.unpack_reply.answer_next(:failed(failure)) }
+  _ = rehearse(["0:00 controller 1 CLIMB", "0:10 pilot 1 {each("WILCO", "UNABLE", "STANDBY")}"])
+  expect Transcript.entries[1] is (10, :reply_lost(_, :raised(_)))
+  expect Transcript.entries[2..] == [(60, :timed_out(1))]
+  expect Aircraft.carry_out never called
+}
