@@ -1,0 +1,78 @@
+#!/bin/sh
+# Runs a copy of the built program whose encoding library is faulty, and really ends its process.
+set -eu
+
+cp -RL "$PROGRAM" faulty
+cp -RL "$PROGRAM.foreign" faulty.foreign
+library=$(ls faulty.foreign/*/project/datalink_codec.py)
+rm -rf "$(dirname "$library")/__pycache__"
+cat >> "$library" <<'END'
+
+
+import os
+import time
+
+_frames_packed = 0
+
+
+class Session(Session):
+    def _pack(self, kind, number, payload):
+        global _frames_packed
+        _frames_packed += 1
+        # A process dies on its fourth frame, whatever that is, and on any frame with odd text.
+        if _frames_packed == 4 or b"ODD" in payload:
+            os._exit(70)
+        if b"SLOW" in payload:
+            time.sleep(6)
+        return super()._pack(kind, number, payload)
+
+    def unpack_reply(self, frame):
+        number, response = super().unpack_reply(frame)
+        return number, "WILCO" if number == 4 else response
+END
+
+cat > scenario <<END
+0:00 controller 1 CLIMB
+0:01 controller 2 TURN
+0:02 pilot 1 STANDBY
+0:03 pilot 2 UNABLE
+0:04 controller 3 ODD
+0:05 pilot 2 WILCO
+0:06 pilot 3 WILCO
+0:07 controller 4 DESCEND
+0:08 pilot 4 UNABLE
+0:09 controller 5 SLOW
+2:00 pilot 1 WILCO
+END
+
+cat > expected <<END
+  0:00  #1   controller  CLIMB (reply before 1:00)
+  0:01  #2   controller  TURN (reply before 1:01)
+  0:02  #1   pilot       STANDBY (reply before 3:00)
+  0:03  #2   pilot       UNABLE (refused)
+  0:04  #3   controller  ODD (not sent: the encoder crashed)
+  0:05  #2   pilot       WILCO (ignored: already refused)
+  0:06  #3   pilot       WILCO (ignored: the clearance wasn't sent)
+  0:07  #4   controller  DESCEND (reply before 1:07)
+  0:08  #4   pilot       UNABLE (lost: the encoder garbled it)
+  0:09  #5   controller  SLOW (not sent: the encoder didn't answer)
+  1:07  #4   clock       TIMED OUT
+  2:00  #1   pilot       WILCO (accepted)
+  2:00  #1   aircraft    CARRIES OUT CLIMB
+
+[x] #1   accepted    CLIMB
+[ ] #2   refused     TURN
+[ ] #3   not sent    ODD
+[ ] #4   timed out   DESCEND
+[ ] #5   not sent    SLOW
+The aircraft carried out 1 of 5 clearances.
+END
+
+code=0
+./faulty scenario > out 2> err || code=$?
+diff expected out
+test "$code" = 1
+test "$(tail -n 1 err)" = "datalink: messages lost in the encoder: 3"
+
+# Message 3 crashed it twice, and a fourth frame did at 0:03, 0:08 and 2:00.
+test "$(grep -c 'exited with code 70' err)" = 5
