@@ -1,9 +1,11 @@
 // What happens in a session, as the transcript is told of it.
 import ./dialogue { Effect }
+import ./encoder { Frame }
 import ./messages { Clearance, MessageNumber, Reply }
 import ./radio { Fault }
 
 pub type Event =
+  | on_air(MessageNumber, Frame)
   | sent(Clearance, deadline: Int)
   | number_reused(Clearance)
   | clearance_lost(Clearance, Fault)

@@ -1,4 +1,4 @@
-// datalink SCENARIO
+// datalink [--frames] SCENARIO
 //
 // Plays a scenario of controller-pilot datalink messages, and prints its transcript.
 import cli
@@ -13,6 +13,7 @@ import ./transcript { Printer }
 // Plays a scenario of datalink clearances, and shows which ones the aircraft carried out.
 data Options {
   file: cli.FileOrDash,  // the scenario, or - for standard input
+  frames: Bool,          // also show each frame that the radio carries, in hex
 }
 
 Options is cli.Cli { file as "SCENARIO" }
@@ -28,7 +29,7 @@ fn main() -> u8 {
   }
 
   link = Radio.open()
-  var printer = Printer.new(), plane = SimulatedAircraft.new()
+  var printer = Printer.new(shows_frames: options.frames), plane = SimulatedAircraft.new()
   session = with Transcript = edit printer, Aircraft = edit plane { rehearsal.play(script, link) }
   transcript.print_summary(session, plane)
 

@@ -71,6 +71,18 @@ test "stray and lost messages are shown, and the session goes on" with scenarios
   })
 }
 
+test "--frames shows what the radio carries" with scenarios {
+  with_tool(() => {
+    result = run_command("--frames -", input: "0:00 controller 7 CLIMB\n0:05 pilot 7 UNABLE\n")
+    expect result.stdout.starts_with(lines([
+      "  0:00  #7   radio       00000000000007434c494d420a0f9470",
+      "  0:00  #7   controller  CLIMB (reply before 1:00)",
+      "  0:05  #7   radio       02000100000007a9f77244",
+      "  0:05  #7   pilot       UNABLE (refused)",
+    ]))
+  })
+}
+
 test "an empty scenario has an empty transcript" with scenarios {
   with_tool(() => {
     expect run_command("-", input: "")

@@ -40,13 +40,14 @@ fn send(
     return
   }
 
-  _ = link.send_clearance(clearance) catch fault {
+  frame = link.send_clearance(clearance) catch fault {
     // The number is used up, so that a reply to this clearance can't be taken for another's.
     session.add(Dialogue.not_sent(clearance, now, windows))
     Transcript.record(now, :clearance_lost(clearance, fault))
     return
   }
 
+  Transcript.record(now, :on_air(clearance.number, frame))
   opened = Dialogue.sent(clearance, now, windows)
   session.add(opened)
   deadline = opened.deadline() else panic("a new dialogue is open")
@@ -60,6 +61,7 @@ fn receive(edit session: Dialogues, link: Radio, now: Seconds, scripted: Reply) 
   }
 
   reply = received.reply
+  Transcript.record(now, :on_air(reply.number, received.frame))
   effect = session.answer(now, reply) else {
     Transcript.record(now, :unknown_number(reply))
     return

@@ -18,6 +18,11 @@ fn carried_out() -> List<Clearance> { Aircraft.carry_out.calls.map(call => call.
 
 fn climb(number: MessageNumber) -> Clearance { Clearance { number, text: "CLIMB" } }
 
+// The transcript, without its frames.
+fn Recording.story(self) -> List<(Int, Event)> {
+  @entries.filter(((_, event)) => event is not :on_air(_, _))
+}
+
 const failure = glue.LibraryError { message: "oops" }
 
 test "a WILCO is logged before its clearance is carried out" {
@@ -42,7 +47,7 @@ test "a WILCO is logged before its clearance is carried out" {
 
 test "a timeout comes before a reply in the same second, and the clock runs on at the end" {
   _ = rehearse(["0:00 controller 1 CLIMB", "0:30 controller 2 CLIMB", "1:00 pilot 1 WILCO"])
-  expect Transcript.entries[2..] == [
+  expect Transcript.story()[2..] == [
     (60, :timed_out(1)),
     (60, :replied(Reply { number: 1, response: :wilco }, :already_closed(:timed_out))),
     (90, :timed_out(2)),
@@ -66,7 +71,7 @@ test "a lost clearance's WILCO doesn't carry out another" {
 test "a lost reply leaves its dialogue as it was" {
   for _ in 0..2 { Encoder.unpack_reply.answer_next(:failed(failure)) }
   _ = rehearse(["0:00 controller 1 CLIMB", "0:10 pilot 1 {each("WILCO", "UNABLE", "STANDBY")}"])
-  expect Transcript.entries[1] is (10, :reply_lost(_, :raised(_)))
-  expect Transcript.entries[2..] == [(60, :timed_out(1))]
+  expect Transcript.story()[1] is (10, :reply_lost(_, :raised(_)))
+  expect Transcript.story()[2..] == [(60, :timed_out(1))]
   expect Aircraft.carry_out never called
 }

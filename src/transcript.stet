@@ -1,4 +1,5 @@
 // Prints what happens in a session, and then what became of each clearance.
+import codec
 import printf
 import ./aircraft { SimulatedAircraft }
 import ./clock
@@ -8,13 +9,14 @@ import ./events { Event, Transcript }
 import ./messages { Clearance, MessageNumber, Reply }
 import ./radio { Fault }
 
-pub type Printer { pub readonly lost_messages: Int = 0 }
+pub type Printer { shows_frames: Bool, pub readonly lost_messages: Int = 0 }
 
-pub fn Printer.new() -> Printer { Printer {} }
+pub fn Printer.new(shows_frames: Bool) -> Printer { Printer { shows_frames } }
 
 pub Printer is Transcript {
   fn record(edit self, at: Int, event: Event) {
     if event is :clearance_lost(_, _) | :reply_lost(_, _) { @lost_messages += 1 }
+    if event is :on_air(_, _) and not @shows_frames { return }
     print("{clock.format(at).pad_start(6)}  {describe(event)}")
   }
 }
@@ -44,6 +46,7 @@ fn columns(number: MessageNumber, label: Str, text: Str) -> Text {
 
 fn describe(event: Event) -> Text {
   match event {
+    :on_air(number, frame) => columns(number, "radio", codec.hex(frame))
     :sent(clearance, deadline) =>
       controller_says(clearance, "reply before {clock.format(deadline)}")
     :number_reused(clearance) => controller_says(clearance, "not sent: its number is already used")
