@@ -1,5 +1,5 @@
 // All of a session's dialogues, by message number, and the timers that close them.
-import ./dialogue { Dialogue, Effect, Seconds, Windows }
+import ./dialogue { Dialogue, Effect, Seconds, Status, Windows }
 import ./messages { MessageNumber, Reply }
 
 pub data Timer { deadline: Int, number: MessageNumber }
@@ -52,6 +52,14 @@ pub fn Dialogues.add(edit self, dialogue: Dialogue) {
 pub fn Dialogues.answer(edit self, now: Seconds, reply: Reply) -> Effect? {
   claim (result == :accepted)
     == (reply.response is :wilco and (old self).is_open_at(reply.number, now))
+  claim if (old self).is_open_at(reply.number, now) {
+    @by_number.get(reply.number)?.status == match reply.response {
+      :wilco => Status.closed(:accepted)
+      :unable => Status.closed(:refused)
+      :standby => Status.standing_by
+    }
+  }
+
   claim @only_changed(reply.number, old @by_number)
 
   edit dialogue = @by_number.get(reply.number) else return none

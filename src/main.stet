@@ -18,6 +18,9 @@ data Options {
 
 Options is cli.Cli { file as "SCENARIO" }
 
+// The aircraft is only told to act by the function that's proved to require a WILCO.
+claim never uses Aircraft except [rehearsal.receive]
+
 fn main() -> u8 {
   options = cli.read<Options>("datalink") catch e { return cli.report(e) }
   contents = io.reader_or_stdin(options.file.path()).read_all() catch e {

@@ -9,8 +9,30 @@ import ./scenario { Scenario }
 
 // Returns the session's dialogues, which are all closed by then.
 pub fn play(script: Scenario, link: Radio) -> Dialogues {
+  // Nothing is carried out unless the script sends it, and has a WILCO for it in the longer window.
+  claim before Aircraft.carry_out(clearance) {
+    any sending in script.steps {
+      sending.message == :controller(clearance) and any wilco in script.steps {
+        wilco.message == :pilot(Reply { number: clearance.number, response: :wilco })
+          and wilco.at < sending.at + script.windows.standby
+      }
+    }
+  }
+
+  // Nothing is carried out twice.
+  claim before Aircraft.carry_out(clearance) {
+    every Aircraft.carry_out(earlier) returned _ { earlier.number != clearance.number }
+  }
+
+  claim aircraft_agrees(result)
+
+  claim every _, ended in result.by_number { ended.status is :closed(_) }
+
   var session = Dialogues.new()
   for step in script.steps {
+    invariant is_scripted(session, script)
+    invariant aircraft_agrees(session)
+
     run_clock(edit session, step.at)
     match step.message {
       :controller(clearance) => send(edit session, link, step.at, clearance, script.windows)
@@ -20,6 +42,25 @@ pub fn play(script: Scenario, link: Radio) -> Dialogues {
 
   run_clock(edit session, Int.max_value())
   session
+}
+
+// Every dialogue is for a clearance in the script, and has the script's time and windows.
+spec fn is_scripted(session: Dialogues, script: Scenario) -> Bool {
+  every _, known in session.by_number {
+    known.windows == script.windows and any step in script.steps {
+      step.at == known.sent_at and step.message == :controller(known.clearance)
+    }
+  }
+}
+
+// The aircraft has carried out the accepted clearances, and no others.
+spec fn aircraft_agrees(session: Dialogues) -> Bool {
+  (every Aircraft.carry_out(clearance) returned _ {
+    session.by_number.get(clearance.number)?.status == :closed(:accepted)
+  })
+    and every _, known in session.by_number {
+      known.status != :closed(:accepted) or Aircraft.carry_out(known.clearance) called
+    }
 }
 
 fn run_clock(edit session: Dialogues, until: Int) {
@@ -55,6 +96,13 @@ fn send(
 }
 
 fn receive(edit session: Dialogues, link: Radio, now: Seconds, scripted: Reply) {
+  // Only a WILCO in its open window has a clearance carried out.
+  claim before Aircraft.carry_out(clearance) {
+    scripted.response is :wilco
+      and clearance.number == scripted.number
+      and (old session).is_open_at(scripted.number, now)
+  }
+
   received = link.send_reply(scripted) catch fault {
     Transcript.record(now, :reply_lost(scripted, fault))
     return
