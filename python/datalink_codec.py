@@ -10,12 +10,13 @@ A frame has these fields, with its numbers in big-endian order.
 """
 
 import itertools
+import re
 import struct
-import unicodedata
 import zlib
 
 _HEADER = struct.Struct(">BHI")
 _CHECKSUM = struct.Struct(">I")
+_CONTROL_CHARACTER = re.compile(r"[\x00-\x1f\x7f-\x9f]")
 
 _CLEARANCE_KIND = 0
 _RESPONSE_KINDS = {"WILCO": 1, "UNABLE": 2, "STANDBY": 3}
@@ -29,9 +30,8 @@ class Session:
         self._frame_numbers = itertools.count()
 
     def pack_clearance(self, number, text):
-        for char in text:
-            if unicodedata.category(char) == "Cc":
-                raise ValueError(f"a cockpit display can't show U+{ord(char):04X}")
+        if found := _CONTROL_CHARACTER.search(text):
+            raise ValueError(f"a cockpit display can't show U+{ord(found[0]):04X}")
         return self._pack(_CLEARANCE_KIND, number, text.encode())
 
     def pack_reply(self, number, response):

@@ -34,7 +34,7 @@ pub fn print_summary(session: Dialogues, plane: SimulatedAircraft) {
   }
 
   total = session.by_number.size.with_noun("clearance", "clearances")
-  print("The aircraft carried out {carried_out} of {total}.")
+  print("The aircraft carried out {carried_out.with_commas()} of {total}.")
 }
 
 // A line may hold text from the scenario or from the encoder.
