@@ -13,3 +13,14 @@
 4. If I don't close a dialogue in time, it times out at its deadline, and not before.
 5. A message number names one clearance for the whole session, and my reply affects only the open dialogue that it names.
 6. An encoder that crashes or garbles a message costs at most that message. The session goes on with its dialogues intact.
+
+## Other rules
+- Only clearances have message numbers of their own, from 0 to 4294967295, in any order.
+- A clearance that reuses a number isn't sent. A reply to an unknown or closed dialogue is ignored. The transcript shows both, and neither changes the exit code.
+- A clearance that the encoder loses still uses up its number, so a reply meant for it can't carry out another.
+- Within one second, timeouts come first, by message number, and then messages in the scenario's order. Messages take no time to arrive.
+- After the last message, the clock runs on until every dialogue is closed.
+- `windows` comes at most once, before the first message. The first window is at least 0:01, and the second is longer.
+- A scenario is UTF-8. Its keywords may be in any case, and runs of spaces or tabs count as one space. No time may pass 71582788:15.
+- The library refuses a clearance that has a control character, which the transcript shows as U+FFFD.
+- The library's frame counter starts again after a crash. Nothing depends on it, and only `--frames` shows it.

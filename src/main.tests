@@ -9,7 +9,7 @@ fn with_tool(scene: fn()) {
 
 fn lines(texts: [Str]) -> Text { texts.join("\n") + "\n" }
 
-test "the lesson in README.md" with scenarios {
+test "the sample lesson" with scenarios {
   with_tool(() => {
     expect run_command("lesson.txt") == CommandResult {
       stdout: lines([
