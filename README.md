@@ -47,5 +47,5 @@ The exit code is 0 for a whole session, 1 if the encoder lost a message, and 2 i
 
 **Only tested:**
 - Reading scenarios, the Python library, and the transcript's wording and marks.
-- That each scripted message is delivered at its time, and that the transcript is in order, with a WILCO before its clearance is carried out. Generated sessions are compared with a separate model.
+- That the clock follows the script and each message is delivered at its time, and that the transcript is in order, with a WILCO before its clearance is carried out. Generated sessions are compared with a separate model.
 - That a session goes on after the encoder crashes or hangs. One test really ends the library's process.

@@ -33,11 +33,15 @@ pub type Dialogue {
   }
 
 pub fn Dialogue.sent(take clearance: Clearance, at: Seconds, windows: Windows) -> Dialogue {
+  claim every now: Int { result.is_open_at(now) == (now < at + windows.normal) }
+
   Dialogue { clearance, sent_at: at, windows, status: :waiting }
 }
 
 // The record of a clearance that never reached the aircraft.
 pub fn Dialogue.not_sent(take clearance: Clearance, at: Seconds, windows: Windows) -> Dialogue {
+  claim every now: Int { not result.is_open_at(now) }
+
   Dialogue { clearance, sent_at: at, windows, status: :closed(:not_sent) }
 }
 
