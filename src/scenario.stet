@@ -8,8 +8,15 @@ const default_windows = Windows { normal: 60, standby: 180 }
 pub type Message = controller(Clearance) | pilot(Reply)
 pub data Step { at: Seconds, message: Message }
 
-// The steps are in order of time.
 pub type Scenario { pub readonly windows: Windows, pub readonly steps: List<Step> }
+  claim is_in_order(@steps)
+
+// Time never goes backward. Several steps may share a second.
+pub spec fn is_in_order(steps: [Step]) -> Bool {
+  every later in 0..steps.size {
+    every earlier in 0..later { steps[earlier].at <= steps[later].at }
+  }
+}
 
 pub table Problem   | message: LogLine {
   not_utf8          | "the line isn't UTF-8"
