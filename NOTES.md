@@ -23,4 +23,5 @@
 - `windows` comes at most once, before the first message. The first window is at least 0:01, and the second is longer.
 - A scenario is UTF-8. Its keywords may be in any case, and runs of spaces or tabs count as one space. No time may pass 71582788:15.
 - The library refuses a clearance that has a control character, which the transcript shows as U+FFFD.
+- The library's session is opened for the first message, and again after a crash. A fault in opening it counts as a fault on that message.
 - The library's frame counter starts again after a crash. Nothing depends on it, and only `--frames` shows it.

@@ -6,11 +6,19 @@ from stet import Clearance, Reply, Response
 
 class Session:
     def __init__(self):
-        self.codec = datalink_codec.Session()
+        self._codec = None
 
     @staticmethod
     def open() -> "Session":
         return Session()
+
+    @property
+    def codec(self) -> datalink_codec.Session:
+        # A fault in `open` would end the program, and it has no time limit. So the library's own
+        # session is opened by the first message that needs it, and a fault is that message's.
+        if self._codec is None:
+            self._codec = datalink_codec.Session()
+        return self._codec
 
 
 def pack_clearance(session: Session, clearance: Clearance) -> bytes:

@@ -4,10 +4,11 @@ import ./messages { Clearance, Reply }
 
 pub type Frame = List<u8>
 
-// The library's own object. It keeps nothing about the dialogues, since a crash would lose that.
+// Holds the library's own object. It keeps nothing about the dialogues, which a crash would lose.
 pub foreign type Session
 
 pub port Encoder {
+  // This calls nothing in the library, since a fault here couldn't be contained.
   Session.open() -> Session
 
   pack_clearance(session: Session, clearance: Clearance) within 5s
