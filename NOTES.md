@@ -12,7 +12,7 @@
 3. My first STANDBY gives me until the longer deadline, counted from when the clearance was sent. It never costs me time, and a second one changes nothing.
 4. If I don't close a dialogue in time, it times out at its deadline, and not before.
 5. A message number names one clearance for the whole session, and my reply affects only the open dialogue that it names.
-6. An encoder that crashes or garbles a message costs at most that message. The session goes on with its dialogues intact.
+6. An encoder that crashes, hangs or garbles a message costs at most that message. The session goes on with its dialogues intact.
 
 ## Other rules
 - Only clearances have message numbers of their own, from 0 to 4294967295, in any order.
@@ -24,4 +24,5 @@
 - A scenario is UTF-8. Its keywords may be in any case, and runs of spaces or tabs count as one space. No time may pass 71582788:15.
 - The library refuses a clearance that has a control character, which the transcript shows as U+FFFD.
 - The library's session is opened for the first message, and again after a crash. A fault in opening it counts as a fault on that message.
+- A hang that blocks the library's whole process ends that process within 8 seconds, and is shown as a crash.
 - The library's frame counter starts again after a crash. Nothing depends on it, and only `--frames` shows it.

@@ -1,7 +1,27 @@
 """The Python side of encoder.stet, which passes each call on to the encoding library."""
 
+import signal
+import threading
+import time
+
 import datalink_codec
 from stet import Clearance, Reply, Response
+
+# This is after encoder.stet gives up on a call, and before it gives up on the second try.
+_STUCK_SECONDS = 8
+
+
+def _put_off_alarm():
+    """Has the kernel end the process if a call hangs while it holds the interpreter's lock.
+
+    Such a hang would block every later call. As a crash, it leaves them a new process.
+    """
+    while True:
+        signal.alarm(_STUCK_SECONDS)
+        time.sleep(1)
+
+
+threading.Thread(target=_put_off_alarm, daemon=True).start()
 
 
 class Session:
