@@ -60,6 +60,11 @@ pub spec fn Dialogue.is_open_at(self, now: Int) -> Bool {
     or (@status is :standing_by and now - @sent_at < @windows.standby)
 }
 
+// Two dialogues differ in their status at most.
+pub spec fn Dialogue.is_same_sending(self, other: Dialogue) -> Bool {
+  @clearance == other.clearance and @sent_at == other.sent_at and @windows == other.windows
+}
+
 // Closes the dialogue if its window has run out.
 pub fn Dialogue.expire(edit self, now: Int) {
   claim if old @status is :closed(_) or (old self).is_open_at(now) {

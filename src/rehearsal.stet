@@ -3,7 +3,8 @@ import ./aircraft { Aircraft }
 import ./dialogue { Dialogue, Seconds, Windows }
 import ./dialogues { Dialogues }
 import ./events { Transcript }
-import ./messages { Clearance, Reply }
+import ./history { Entry, follows, shown }
+import ./messages { Clearance, MessageNumber, Reply }
 import ./radio { Radio }
 import ./scenario { Scenario }
 
@@ -24,16 +25,21 @@ pub fn play(script: Scenario, link: Radio) -> Dialogues {
     every Aircraft.carry_out(earlier) returned _ { earlier.number != clearance.number }
   }
 
+  // The transcript shows each of the script's messages once, in order and at its time.
+  claim follows(shown(), script.steps)
+
   claim aircraft_agrees(result)
 
   claim every _, ended in result.by_number { ended.status is :closed(_) }
 
   var session = Dialogues.new()
-  for step in script.steps {
+  for index, step in script.steps {
+    invariant follows(shown(), script.steps[..index])
     invariant is_scripted(session, script)
     invariant aircraft_agrees(session)
 
     run_clock(edit session, step.at)
+    prove aircraft_agrees(session)
     match step.message {
       :controller(clearance) => send(edit session, link, step.at, clearance, script.windows)
       :pilot(reply) => receive(edit session, link, step.at, reply)
@@ -64,8 +70,30 @@ spec fn aircraft_agrees(session: Dialogues) -> Bool {
 }
 
 fn run_clock(edit session: Dialogues, until: Int) {
+  claim shown().size == 0
+  claim only_timed_out(old session, session, until)
+  claim every _, known in session.by_number {
+    known.status is :closed(_) or known.is_open_at(until)
+  }
+
   while session.expire_next(until) is some(timer) {
+    invariant shown().size == 0
+    invariant only_timed_out(old session, session, until)
+
     Transcript.record(timer.deadline, :timed_out(timer.number))
+  }
+}
+
+// All that has changed is that some dialogues, whose windows ran out by `now`, have timed out.
+spec fn only_timed_out(earlier: Dialogues, later: Dialogues, now: Int) -> Bool {
+  every number: MessageNumber {
+    later.by_number.get(number) == earlier.by_number.get(number)
+      or (earlier.by_number.get(number) is some(was)
+        and later.by_number.get(number) is some(known)
+        and known.is_same_sending(was)
+        and was.status is not :closed(_)
+        and not was.is_open_at(now)
+        and known.status == :closed(:timed_out))
   }
 }
 
@@ -76,6 +104,9 @@ fn send(
   clearance: Clearance,
   windows: Windows,
 ) {
+  claim shown()
+    == [Entry { at: now, message: :controller(clearance), is_lost: Radio.send_clearance failed _ }]
+
   if session.is_used(clearance.number) {
     Transcript.record(now, :number_reused(clearance))
     return
@@ -102,6 +133,9 @@ fn receive(edit session: Dialogues, link: Radio, now: Seconds, scripted: Reply) 
       and clearance.number == scripted.number
       and (old session).is_open_at(scripted.number, now)
   }
+
+  claim shown()
+    == [Entry { at: now, message: :pilot(scripted), is_lost: Radio.send_reply failed _ }]
 
   received = link.send_reply(scripted) catch fault {
     Transcript.record(now, :reply_lost(scripted, fault))

@@ -1,0 +1,36 @@
+// What a transcript says of the session's messages. This is only for claims.
+import ./events { Event, Transcript }
+import ./scenario { Message, Step }
+
+// A message as the transcript shows it.
+pub data Entry { at: Int, message: Message, is_lost: Bool }
+
+spec fn entry_for(at: Int, event: Event) -> Entry? {
+  match event {
+    :sent(clearance, _) | :number_reused(clearance) => Entry {
+      at,
+      message: :controller(clearance),
+      is_lost: false,
+    }
+    :clearance_lost(clearance, _) => Entry { at, message: :controller(clearance), is_lost: true }
+    :replied(reply, _) | :unknown_number(reply) => Entry {
+      at,
+      message: :pilot(reply),
+      is_lost: false,
+    }
+    :reply_lost(reply, _) => Entry { at, message: :pilot(reply), is_lost: true }
+    :on_air(_, _) | :timed_out(_) | :carried_out(_) => none
+  }
+}
+
+// The messages that the transcript has been given so far.
+pub spec fn shown() -> [Entry] {
+  Transcript.record.calls.filter_map(call => entry_for(call.args.at, call.args.event))
+}
+
+// The entries are these steps, in the same order and at the same times.
+pub spec fn follows(entries: [Entry], steps: [Step]) -> Bool {
+  entries.size == steps.size and every index in 0..steps.size {
+    entries[index].at == steps[index].at and entries[index].message == steps[index].message
+  }
+}
