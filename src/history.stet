@@ -1,5 +1,7 @@
-// What a transcript says of the session's messages. This is only for claims.
+// What the transcript and the aircraft have been told in a session. This is only for claims.
+import ./aircraft { Aircraft }
 import ./events { Event, Transcript }
+import ./messages { Clearance }
 import ./scenario { Message, Step }
 
 // A message as the transcript shows it.
@@ -27,6 +29,9 @@ spec fn entry_for(at: Int, event: Event) -> Entry? {
 pub spec fn shown() -> [Entry] {
   Transcript.record.calls.filter_map(call => entry_for(call.args.at, call.args.event))
 }
+
+// The clearances that the aircraft has been told to carry out so far.
+pub spec fn flown() -> [Clearance] { Aircraft.carry_out.calls.map(call => call.args.clearance) }
 
 // The entries are these steps, in the same order and at the same times.
 pub spec fn follows(entries: [Entry], steps: [Step]) -> Bool {

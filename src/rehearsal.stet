@@ -1,80 +1,124 @@
 // Plays a scenario on a simulated clock, so a session takes no real time.
+part proofs/rehearsal
+
 import ./aircraft { Aircraft }
-import ./dialogue { Dialogue, Seconds, Windows }
+import ./dialogue { Dialogue, Seconds, Status, Windows }
 import ./dialogues { Dialogues }
 import ./events { Transcript }
-import ./history { Entry, follows, shown }
+import ./history { Entry, flown, follows, shown }
 import ./messages { Clearance, MessageNumber, Reply }
 import ./radio { Radio }
+import ./rules
 import ./scenario { Scenario }
 
 // Returns the session's dialogues, which are all closed by then.
 pub fn play(script: Scenario, link: Radio) -> Dialogues {
-  // Nothing is carried out unless the script sends it, and has a WILCO for it in the longer window.
+  // A clearance is only carried out on a WILCO in time, which is the last message shown so far.
   claim before Aircraft.carry_out(clearance) {
-    any sending in script.steps {
-      sending.message == :controller(clearance) and any wilco in script.steps {
-        wilco.message == :pilot(Reply { number: clearance.number, response: :wilco })
-          and wilco.at < sending.at + script.windows.standby
-      }
+    any sent in 0..shown().size {
+      rules.is_accepted(shown(), script.windows, clearance, sent, shown().size - 1)
     }
+  }
+
+  claim before Aircraft.carry_out(_) {
+    shown().size <= script.steps.size and follows(shown(), script.steps[..shown().size])
   }
 
   // Nothing is carried out twice.
   claim before Aircraft.carry_out(clearance) {
-    every Aircraft.carry_out(earlier) returned _ { earlier.number != clearance.number }
+    every earlier in flown() { earlier.number != clearance.number }
   }
 
   // The transcript shows each of the script's messages once, in order and at its time.
   claim follows(shown(), script.steps)
 
-  claim aircraft_agrees(result)
+  // Every dialogue ends as the rules say, given which of those messages were lost.
+  claim keeps_rules(result, shown(), script.windows, Int.max_value())
+
+  claim aircraft_agrees(result, flown())
 
   claim every _, ended in result.by_number { ended.status is :closed(_) }
 
   var session = Dialogues.new()
   for index, step in script.steps {
     invariant follows(shown(), script.steps[..index])
-    invariant is_scripted(session, script)
-    invariant aircraft_agrees(session)
+    invariant keeps_rules(session, shown(), script.windows, last_time(shown()))
+    invariant aircraft_agrees(session, flown())
 
+    spec entries = shown()
+    spec done = flown()
+    spec before_clock = session
     run_clock(edit session, step.at)
-    prove aircraft_agrees(session)
+    proof clock_keeps_rules(before_clock, session, entries, script.windows, step.at)
+    proof clock_keeps_agreement(before_clock, session, done, step.at)
+    proof in_order(entries, script.steps, index)
+    proof if step.message is :pilot(reply) {
+      wilco_is_accepted(session, entries, script.windows, step.at, reply)
+    }
+
+    spec before_message = session
     match step.message {
       :controller(clearance) => send(edit session, link, step.at, clearance, script.windows)
       :pilot(reply) => receive(edit session, link, step.at, reply)
     }
+
+    spec entry = shown()[index]
+    prove shown() == entries + [entry]
+    proof message_keeps_agreement(before_message, session, done, entry)
+    prove flown() == done + to_fly(before_message, entry)
+    proof message_keeps_rules(before_message, session, entries, entry, script.windows)
   }
 
+  spec before_clock = session
   run_clock(edit session, Int.max_value())
+  proof clock_keeps_rules(before_clock, session, shown(), script.windows, Int.max_value())
+  proof clock_keeps_agreement(before_clock, session, flown(), Int.max_value())
   session
 }
 
-// Every dialogue is for a clearance in the script, and has the script's time and windows.
-spec fn is_scripted(session: Dialogues, script: Scenario) -> Bool {
-  every _, known in session.by_number {
-    known.windows == script.windows and any step in script.steps {
-      step.at == known.sent_at and step.message == :controller(known.clearance)
-    }
+// The session has a dialogue for each number's first clearance, in the state that the rules give it
+// at `now`, and no others.
+spec fn keeps_rules(session: Dialogues, entries: [Entry], windows: Windows, now: Int) -> Bool {
+  opaque
+
+  every number: MessageNumber {
+    keeps_rules_for(session.by_number.get(number), entries, windows, number, now)
   }
 }
 
+spec fn keeps_rules_for(
+  found: Dialogue?,
+  entries: [Entry],
+  windows: Windows,
+  number: MessageNumber,
+  now: Int,
+) -> Bool {
+  known = found else return rules.sending(entries, number) is none
+  rules.sending(entries, number) is some(sent)
+    and sent.message == :controller(known.clearance)
+    and sent.at == known.sent_at
+    and known.windows == windows
+    and rules.status_at(entries, windows, number, now) == known.status
+}
+
 // The aircraft has carried out the accepted clearances, and no others.
-spec fn aircraft_agrees(session: Dialogues) -> Bool {
-  (every Aircraft.carry_out(clearance) returned _ {
-    session.by_number.get(clearance.number)?.status == :closed(:accepted)
+spec fn aircraft_agrees(session: Dialogues, done: [Clearance]) -> Bool {
+  opaque
+
+  (every clearance in done {
+    session.by_number.get(clearance.number) is some(known)
+      and known.clearance == clearance
+      and known.status == :closed(:accepted)
   })
     and every _, known in session.by_number {
-      known.status != :closed(:accepted) or Aircraft.carry_out(known.clearance) called
+      known.status != :closed(:accepted) or done.has(known.clearance)
     }
 }
 
 fn run_clock(edit session: Dialogues, until: Int) {
   claim shown().size == 0
   claim only_timed_out(old session, session, until)
-  claim every _, known in session.by_number {
-    known.status is :closed(_) or known.is_open_at(until)
-  }
+  claim none_overdue(session, until)
 
   while session.expire_next(until) is some(timer) {
     invariant shown().size == 0
@@ -86,6 +130,8 @@ fn run_clock(edit session: Dialogues, until: Int) {
 
 // All that has changed is that some dialogues, whose windows ran out by `now`, have timed out.
 spec fn only_timed_out(earlier: Dialogues, later: Dialogues, now: Int) -> Bool {
+  opaque
+
   every number: MessageNumber {
     later.by_number.get(number) == earlier.by_number.get(number)
       or (earlier.by_number.get(number) is some(was)
@@ -97,6 +143,10 @@ spec fn only_timed_out(earlier: Dialogues, later: Dialogues, now: Int) -> Bool {
   }
 }
 
+spec fn none_overdue(session: Dialogues, now: Int) -> Bool {
+  every _, known in session.by_number { known.status is :closed(_) or known.is_open_at(now) }
+}
+
 fn send(
   edit session: Dialogues,
   link: Radio,
@@ -106,6 +156,9 @@ fn send(
 ) {
   claim shown()
     == [Entry { at: now, message: :controller(clearance), is_lost: Radio.send_clearance failed _ }]
+  claim took_in(old session, session, shown()[0])
+  claim (old session).is_used(clearance.number)
+    or session.by_number.get(clearance.number)?.windows == windows
 
   if session.is_used(clearance.number) {
     Transcript.record(now, :number_reused(clearance))
@@ -136,6 +189,8 @@ fn receive(edit session: Dialogues, link: Radio, now: Seconds, scripted: Reply) 
 
   claim shown()
     == [Entry { at: now, message: :pilot(scripted), is_lost: Radio.send_reply failed _ }]
+  claim if none_overdue(old session, now) { took_in(old session, session, shown()[0]) }
+  claim flown() == to_fly(old session, shown()[0])
 
   received = link.send_reply(scripted) catch fault {
     Transcript.record(now, :reply_lost(scripted, fault))

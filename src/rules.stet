@@ -1,0 +1,82 @@
+// SPEC.md's rules, as what a list of messages makes of one message number. This is only for claims.
+// It keeps no table or timers, and calls none of the code that it judges.
+import ./dialogue { Status, Windows }
+import ./history { Entry }
+import ./messages { Clearance, MessageNumber, Reply, Response }
+
+// The first clearance with this number. Any later one reuses the number, and doesn't count.
+pub spec fn sending(entries: [Entry], number: MessageNumber) -> Entry? {
+  entries.first_where(entry => is_clearance(entry, number))
+}
+
+// The messages after that clearance, since a reply from before it can't be an answer to it.
+pub spec fn after_sending(entries: [Entry], number: MessageNumber) -> [Entry] {
+  position = entries.find_where(entry => is_clearance(entry, number)) else return []
+  entries[position + 1..]
+}
+
+// The first second at which a reply is late. Only a STANDBY in the first window moves it.
+pub spec fn deadline(sent_at: Int, later: [Entry], windows: Windows, number: MessageNumber) -> Int {
+  is_extended =
+    later.any(entry => is_reply(entry, number, :standby) and entry.at < sent_at + windows.normal)
+  sent_at + if is_extended { windows.standby } else { windows.normal }
+}
+
+// Where the dialogue stands at `now`, or none if no clearance has had its number.
+pub spec fn status_at(
+  entries: [Entry],
+  windows: Windows,
+  number: MessageNumber,
+  now: Int,
+) -> Status? {
+  opaque
+
+  sent = try sending(entries, number)
+  if sent.is_lost { return :closed(:not_sent) }
+
+  later = after_sending(entries, number)
+  due = deadline(sent.at, later, windows, number)
+  closing =
+    later.first_where(entry => is_reply(entry, number, :wilco) or is_reply(entry, number, :unable))
+  if closing is some(reply) and reply.at < due {
+    return if is_reply(reply, number, :wilco) { :closed(:accepted) } else { :closed(:refused) }
+  }
+
+  if now >= due { return :closed(:timed_out) }
+  if due == sent.at + windows.normal { :waiting } else { :standing_by }
+}
+
+pub spec fn is_clearance(entry: Entry, number: MessageNumber) -> Bool {
+  entry.message is :controller(clearance) and clearance.number == number
+}
+
+// A reply that was lost counts for nothing.
+pub spec fn is_reply(entry: Entry, number: MessageNumber, response: Response) -> Bool {
+  not entry.is_lost and entry.message == :pilot(Reply { number, response })
+}
+
+// The pilot accepts `clearance`, which is at position `sent`, by a WILCO at position `wilco`. This
+// is worded apart from `status_at`, so that a slip in either one fails the proof.
+pub spec fn is_accepted(
+  entries: [Entry],
+  windows: Windows,
+  clearance: Clearance,
+  sent: Int,
+  wilco: Int,
+) -> Bool {
+  opaque
+
+  if not (0 <= sent < wilco < entries.size) { return false }
+  number = clearance.number
+  sent_at = entries[sent].at
+  is_extended = any index in sent..wilco {
+    is_reply(entries[index], number, :standby) and entries[index].at < sent_at + windows.normal
+  }
+
+  entries[sent].message == :controller(clearance)
+    and not entries[sent].is_lost
+    and (every index in 0..sent { not is_clearance(entries[index], number) })
+    and is_reply(entries[wilco], number, :wilco)
+    and (every index in sent..wilco { not is_reply(entries[index], number, :unable) })
+    and entries[wilco].at < sent_at + if is_extended { windows.standby } else { windows.normal }
+}
