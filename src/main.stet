@@ -21,6 +21,10 @@ Options is cli.Cli { file as "SCENARIO" }
 // The aircraft is only told to act by the function that's proved to require a WILCO.
 claim never uses Aircraft except [rehearsal.receive]
 
+// That function trusts the time that it's given, so it's only reached from the one that's proved to
+// follow the script.
+claim never uses Aircraft except [rehearsal.play]
+
 fn main() -> u8 {
   options = cli.read<Options>("datalink") catch e { return cli.report(e) }
   contents = io.reader_or_stdin(options.file.path()).read_all() catch e {

@@ -24,6 +24,11 @@ pub fn play(script: Scenario, link: Radio) -> Dialogues {
     shown().size <= script.steps.size and follows(shown(), script.steps[..shown().size])
   }
 
+  // A WILCO that arrives in time does get its clearance carried out.
+  claim every clearance: Clearance, sent: Int, wilco: Int {
+    if rules.is_accepted(shown(), script.windows, clearance, sent, wilco) { flown().has(clearance) }
+  }
+
   // Nothing is carried out twice.
   claim before Aircraft.carry_out(clearance) {
     every earlier in flown() { earlier.number != clearance.number }
@@ -31,6 +36,11 @@ pub fn play(script: Scenario, link: Radio) -> Dialogues {
 
   // The transcript shows each of the script's messages once, in order and at its time.
   claim follows(shown(), script.steps)
+
+  // Only the radio loses a message.
+  claim Radio.send_clearance failed _
+    or Radio.send_reply failed _
+    or every entry in shown() { not entry.is_lost }
 
   // Every dialogue ends as the rules say, given which of those messages were lost.
   claim keeps_rules(result, shown(), script.windows, Int.max_value())
@@ -44,6 +54,9 @@ pub fn play(script: Scenario, link: Radio) -> Dialogues {
     invariant follows(shown(), script.steps[..index])
     invariant keeps_rules(session, shown(), script.windows, last_time(shown()))
     invariant aircraft_agrees(session, flown())
+    invariant Radio.send_clearance failed _
+      or Radio.send_reply failed _
+      or every entry in shown() { not entry.is_lost }
 
     spec entries = shown()
     spec done = flown()
@@ -73,6 +86,7 @@ pub fn play(script: Scenario, link: Radio) -> Dialogues {
   run_clock(edit session, Int.max_value())
   proof clock_keeps_rules(before_clock, session, shown(), script.windows, Int.max_value())
   proof clock_keeps_agreement(before_clock, session, flown(), Int.max_value())
+  proof accepted_are_flown(session, shown(), script, flown())
   session
 }
 

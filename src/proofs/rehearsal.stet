@@ -225,3 +225,58 @@ proof fn message_keeps_agreement(
   unfold aircraft_agrees(later, done + to_fly(earlier, entry))
   unfold took_in(earlier, later, entry)
 }
+
+// The two wordings of the rules agree that this clearance is accepted.
+proof fn accepted_status(
+  entries: [Entry],
+  windows: Windows,
+  clearance: Clearance,
+  sent: Int,
+  wilco: Int,
+  now: Int,
+) {
+  spec number = clearance.number
+
+  require rules.is_accepted(entries, windows, clearance, sent, wilco)
+  require every later in 0..entries.size {
+    every earlier in 0..later { entries[earlier].at <= entries[later].at }
+  }
+
+  claim rules.sending(entries, number)?.message == :controller(clearance)
+  claim rules.status_at(entries, windows, number, now) == :closed(:accepted)
+
+  unfold rules.is_accepted(entries, windows, clearance, sent, wilco)
+  unfold rules.status_at(entries, windows, number, now)
+  prove entries.find_where(entry => rules.is_clearance(entry, number)) == sent
+  later = rules.after_sending(entries, number)
+  prove every index in sent + 1..entries.size { entries[index] == later[index - sent - 1] }
+  prove every index in 0..later.size { later[index] == entries[index + sent + 1] }
+  prove later[wilco - sent - 1] == entries[wilco]
+}
+
+proof fn accepted_are_flown(
+  session: Dialogues,
+  entries: [Entry],
+  script: Scenario,
+  done: [Clearance],
+) {
+  spec end = Int.max_value()
+
+  require follows(entries, script.steps), aircraft_agrees(session, done)
+  require keeps_rules(session, entries, script.windows, end)
+
+  claim every clearance: Clearance, sent: Int, wilco: Int {
+    if rules.is_accepted(entries, script.windows, clearance, sent, wilco) { done.has(clearance) }
+  } by {
+    accepted_status(entries, script.windows, clearance, sent, wilco, end)
+    unfold keeps_rules(session, entries, script.windows, end)
+    unfold aircraft_agrees(session, done)
+    prove keeps_rules_for(
+      session.by_number.get(clearance.number),
+      entries,
+      script.windows,
+      clearance.number,
+      end,
+    )
+  }
+}
