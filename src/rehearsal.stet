@@ -20,6 +20,7 @@ pub fn play(script: Scenario, link: Radio) -> Dialogues {
     }
   }
 
+  // The messages shown by then are the start of the script.
   claim before Aircraft.carry_out(_) {
     shown().size <= script.steps.size and follows(shown(), script.steps[..shown().size])
   }
@@ -37,10 +38,7 @@ pub fn play(script: Scenario, link: Radio) -> Dialogues {
   // The transcript shows each of the script's messages once, in order and at its time.
   claim follows(shown(), script.steps)
 
-  // Only the radio loses a message.
-  claim Radio.send_clearance failed _
-    or Radio.send_reply failed _
-    or every entry in shown() { not entry.is_lost }
+  claim only_radio_loses()
 
   // Every dialogue ends as the rules say, given which of those messages were lost.
   claim keeps_rules(result, shown(), script.windows, Int.max_value())
@@ -54,9 +52,7 @@ pub fn play(script: Scenario, link: Radio) -> Dialogues {
     invariant follows(shown(), script.steps[..index])
     invariant keeps_rules(session, shown(), script.windows, last_time(shown()))
     invariant aircraft_agrees(session, flown())
-    invariant Radio.send_clearance failed _
-      or Radio.send_reply failed _
-      or every entry in shown() { not entry.is_lost }
+    invariant only_radio_loses()
 
     spec entries = shown()
     spec done = flown()
@@ -88,6 +84,13 @@ pub fn play(script: Scenario, link: Radio) -> Dialogues {
   proof clock_keeps_agreement(before_clock, session, flown(), Int.max_value())
   proof accepted_are_flown(session, shown(), script, flown())
   session
+}
+
+// No message is shown as lost unless the radio has failed.
+spec fn only_radio_loses() -> Bool {
+  Radio.send_clearance failed _
+    or Radio.send_reply failed _
+    or every entry in shown() { not entry.is_lost }
 }
 
 // The session has a dialogue for each number's first clearance, in the state that the rules give it

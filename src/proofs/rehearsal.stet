@@ -33,30 +33,6 @@ spec fn took_in(earlier: Dialogues, later: Dialogues, entry: Entry) -> Bool {
   }
 }
 
-proof fn time_passes(
-  was: Dialogue?,
-  known: Dialogue?,
-  entries: [Entry],
-  windows: Windows,
-  number: MessageNumber,
-  now: Int,
-) {
-  require last_time(entries) <= now
-  require keeps_rules_for(was, entries, windows, number, last_time(entries))
-  require known == was
-    or (was is some(a)
-      and known is some(b)
-      and b.is_same_sending(a)
-      and a.status is not :closed(_)
-      and not a.is_open_at(now)
-      and b.status == :closed(:timed_out))
-  require if known is some(b) { b.status is :closed(_) or b.is_open_at(now) }
-  claim keeps_rules_for(known, entries, windows, number, now)
-
-  unfold rules.status_at(entries, windows, number, now)
-  unfold rules.status_at(entries, windows, number, last_time(entries))
-}
-
 proof fn clock_keeps_rules(
   earlier: Dialogues,
   later: Dialogues,
@@ -67,48 +43,9 @@ proof fn clock_keeps_rules(
   require last_time(entries) <= now, keeps_rules(earlier, entries, windows, last_time(entries))
   require only_timed_out(earlier, later, now), none_overdue(later, now)
   claim keeps_rules(later, entries, windows, now)
-
-  unfold keeps_rules(earlier, entries, windows, last_time(entries))
-  unfold keeps_rules(later, entries, windows, now)
-  prove every number: MessageNumber {
-    keeps_rules_for(later.by_number.get(number), entries, windows, number, now)
-  } by {
-    time_passes(
-      earlier.by_number.get(number),
-      later.by_number.get(number),
-      entries,
-      windows,
-      number,
-      now,
-    )
-  }
 }
 
-// This is where the order of time matters.
-proof fn one_more(entries: [Entry], entry: Entry, windows: Windows, number: MessageNumber) {
-  require every other in entries { other.at <= entry.at }
-  claim rules.sending(entries + [entry], number)
-    == if rules.sending(entries, number) is none and rules.is_clearance(entry, number) {
-      some(entry)
-    } else {
-      rules.sending(entries, number)
-    }
-
-  claim rules.status_at(entries + [entry], windows, number, entry.at)
-    == next_status(rules.status_at(entries, windows, number, entry.at), entry, number)
-  claim (rules.status_at(entries, windows, number, entry.at) is none)
-    == (rules.sending(entries, number) is none)
-
-  unfold rules.status_at(entries + [entry], windows, number, entry.at)
-  unfold rules.status_at(entries, windows, number, entry.at)
-  prove rules.after_sending(entries + [entry], number)
-    == if rules.sending(entries, number) is none {
-      []
-    } else {
-      rules.after_sending(entries, number) + [entry]
-    }
-}
-
+// This needs the order of time, or a STANDBY could revive a dialogue that has timed out.
 proof fn message_keeps_rules(
   earlier: Dialogues,
   later: Dialogues,
@@ -125,13 +62,6 @@ proof fn message_keeps_rules(
   claim keeps_rules(later, entries + [entry], windows, entry.at)
 
   unfold keeps_rules(earlier, entries, windows, entry.at)
-  unfold keeps_rules(later, entries + [entry], windows, entry.at)
-  prove every number: MessageNumber {
-    keeps_rules_for(later.by_number.get(number), entries + [entry], windows, number, entry.at)
-  } by {
-    one_more(entries, entry, windows, number)
-    prove keeps_rules_for(earlier.by_number.get(number), entries, windows, number, entry.at)
-  }
 }
 
 proof fn in_order(entries: [Entry], steps: [scenario.Step], index: Int) {
@@ -139,6 +69,7 @@ proof fn in_order(entries: [Entry], steps: [scenario.Step], index: Int) {
   claim every other in entries { other.at <= steps[index].at }
 }
 
+// The rules' two wordings agree in one direction here, and in the other in `accepted_are_flown`.
 proof fn wilco_is_accepted(
   session: Dialogues,
   entries: [Entry],
@@ -160,34 +91,6 @@ proof fn wilco_is_accepted(
       )
     }
   }
-
-  if reply.response is :wilco
-      and session.by_number.get(reply.number) is some(known)
-      and known.is_open_at(now) {
-    unfold keeps_rules(session, entries, windows, now)
-    prove keeps_rules_for(known, entries, windows, reply.number, now)
-    open_accepts(entries, windows, known, now)
-  }
-}
-
-proof fn open_accepts(entries: [Entry], windows: Windows, known: Dialogue, now: Seconds) {
-  spec number = known.clearance.number
-  spec all = entries
-    + [Entry { at: now, message: :pilot(Reply { number, response: :wilco }), is_lost: false }]
-
-  require keeps_rules_for(known, entries, windows, number, now), known.is_open_at(now)
-  require every other in entries { other.at <= now }
-
-  claim entries.find_where(entry => rules.is_clearance(entry, number)) is some(sent)
-    and rules.is_accepted(all, windows, known.clearance, sent, entries.size)
-
-  unfold rules.status_at(entries, windows, number, now)
-  if entries.find_where(entry => rules.is_clearance(entry, number)) is some(sent) {
-    unfold rules.is_accepted(all, windows, known.clearance, sent, entries.size)
-    later = rules.after_sending(entries, number)
-    prove every index in sent + 1..entries.size { all[index] == later[index - sent - 1] }
-    prove every index in 0..later.size { later[index] == all[index + sent + 1] }
-  }
 }
 
 // The clearance that this message has carried out, if any.
@@ -204,10 +107,6 @@ proof fn clock_keeps_agreement(earlier: Dialogues, later: Dialogues, done: [Clea
   claim every clearance in done {
     later.by_number.get(clearance.number)?.status == :closed(:accepted)
   }
-
-  unfold aircraft_agrees(earlier, done)
-  unfold aircraft_agrees(later, done)
-  unfold only_timed_out(earlier, later, now)
 }
 
 proof fn message_keeps_agreement(
@@ -220,38 +119,6 @@ proof fn message_keeps_agreement(
     none_overdue(earlier, entry.at),
     took_in(earlier, later, entry)
   claim aircraft_agrees(later, done + to_fly(earlier, entry))
-
-  unfold aircraft_agrees(earlier, done)
-  unfold aircraft_agrees(later, done + to_fly(earlier, entry))
-  unfold took_in(earlier, later, entry)
-}
-
-// The two wordings of the rules agree that this clearance is accepted.
-proof fn accepted_status(
-  entries: [Entry],
-  windows: Windows,
-  clearance: Clearance,
-  sent: Int,
-  wilco: Int,
-  now: Int,
-) {
-  spec number = clearance.number
-
-  require rules.is_accepted(entries, windows, clearance, sent, wilco)
-  require every later in 0..entries.size {
-    every earlier in 0..later { entries[earlier].at <= entries[later].at }
-  }
-
-  claim rules.sending(entries, number)?.message == :controller(clearance)
-  claim rules.status_at(entries, windows, number, now) == :closed(:accepted)
-
-  unfold rules.is_accepted(entries, windows, clearance, sent, wilco)
-  unfold rules.status_at(entries, windows, number, now)
-  prove entries.find_where(entry => rules.is_clearance(entry, number)) == sent
-  later = rules.after_sending(entries, number)
-  prove every index in sent + 1..entries.size { entries[index] == later[index - sent - 1] }
-  prove every index in 0..later.size { later[index] == entries[index + sent + 1] }
-  prove later[wilco - sent - 1] == entries[wilco]
 }
 
 proof fn accepted_are_flown(
@@ -267,16 +134,5 @@ proof fn accepted_are_flown(
 
   claim every clearance: Clearance, sent: Int, wilco: Int {
     if rules.is_accepted(entries, script.windows, clearance, sent, wilco) { done.has(clearance) }
-  } by {
-    accepted_status(entries, script.windows, clearance, sent, wilco, end)
-    unfold keeps_rules(session, entries, script.windows, end)
-    unfold aircraft_agrees(session, done)
-    prove keeps_rules_for(
-      session.by_number.get(clearance.number),
-      entries,
-      script.windows,
-      clearance.number,
-      end,
-    )
   }
 }
