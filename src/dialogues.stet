@@ -19,6 +19,9 @@ pub type Dialogues {
   claim every number, dialogue in @by_number {
     if dialogue.deadline() is some(deadline) { @timers.items().has(Timer { deadline, number }) }
   }
+
+  // Every timer has a dialogue, so running the clock can't end the session with a panic.
+  claim every timer in @timers.items() { @by_number.has(timer.number) }
   claim is_heap(@timers.items(), rings_before)
 
   // A number is never given to another dialogue, and a closed one never changes.
@@ -74,6 +77,8 @@ pub fn Dialogues.answer(edit self, now: Seconds, reply: Reply) -> Effect? {
 // Times out the dialogue whose window ran out first, and returns its timer. Returns none once no
 // window has run out by `now`.
 pub fn Dialogues.expire_next(edit self, now: Int) -> Timer? {
+  claim never panics
+
   // No dialogue is left waiting past its deadline.
   claim if result is none {
     identical(@by_number, old @by_number) and every _, dialogue in @by_number {

@@ -2,6 +2,8 @@ import ./messages { Clearance }
 
 // Opens a dialogue for each pair of a time and a message number.
 fn opened(sends: [(Seconds, MessageNumber)]) -> Dialogues {
+  require Set.of(sends.map(((_, number)) => number)).size == sends.size
+
   var dialogues = Dialogues.new()
   for (at, number) in sends {
     clearance = Clearance { number, text: "CLIMB" }

@@ -133,6 +133,14 @@ spec fn aircraft_agrees(session: Dialogues, done: [Clearance]) -> Bool {
 }
 
 fn run_clock(edit session: Dialogues, until: Int) {
+  // A timeout is only shown at the second in which its dialogue's window ran out.
+  claim before Transcript.record(at, event) {
+    event is :timed_out(number)
+      and at <= until
+      and (old session).is_open_at(number, at - 1)
+      and not (old session).is_open_at(number, at)
+  }
+
   claim shown().size == 0
   claim only_timed_out(old session, session, until)
   claim none_overdue(session, until)
