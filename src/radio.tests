@@ -68,3 +68,70 @@ test "a reply that's decoded with another number or response never arrives" {
     expect Radio.open().send_reply(unable) fails Fault.garbled
   }
 }
+
+// The claims about a session allow the radio to lose any message, so these say when it does.
+table Attempt | fault: Fault? {
+  works       | none
+  is_late     | :no_answer
+  is_canceled | :no_answer
+  is_broken   | :garbled
+  raises      | :raised("oops")
+}
+
+const oops = glue.LibraryError { message: "oops" }
+
+// A second try is only made after a fault.
+fn each_run_of_attempts() -> List<Attempt> {
+  first = each(Attempt.all)
+  if first is :works { [first] } else { [first, each(Attempt.all)] }
+}
+
+test "a clearance is lost only if both tries fail" {
+  attempts = each_run_of_attempts()
+  for attempt in attempts {
+    Encoder.pack_clearance.answer_next(match attempt {
+      :works => :ok([7])
+      :is_late => :timed_out
+      :is_canceled => :canceled
+      :is_broken => :malformed
+      :raises => :failed(oops)
+    })
+  }
+
+  match attempts[attempts.size - 1].fault {
+    some(fault) => expect Radio.open().send_clearance(climb) fails fault
+    none => expect Radio.open().send_clearance(climb) == [7]
+  }
+
+  expect Encoder.pack_clearance.calls.size == attempts.size
+}
+
+test "a reply is lost only if both tries fail, in packing or in unpacking" {
+  attempts = each_run_of_attempts()
+  for attempt in attempts {
+    is_unpacked = attempt is :works or each(false, true)
+    Encoder.pack_reply.answer_next(match if is_unpacked { Attempt.works } else { attempt } {
+      :works => :ok([7])
+      :is_late => :timed_out
+      :is_canceled => :canceled
+      :is_broken => :malformed
+      :raises => :failed(oops)
+    })
+
+    if not is_unpacked { continue }
+    Encoder.unpack_reply.answer_next(match attempt {
+      :works => :ok(unable)
+      :is_late => :timed_out
+      :is_canceled => :canceled
+      :is_broken => :malformed
+      :raises => :failed(oops)
+    })
+  }
+
+  match attempts[attempts.size - 1].fault {
+    some(fault) => expect Radio.open().send_reply(unable) fails fault
+    none => expect Radio.open().send_reply(unable) == Received { frame: [7], reply: unable }
+  }
+
+  expect Encoder.pack_reply.calls.size == attempts.size
+}

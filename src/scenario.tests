@@ -67,3 +67,25 @@ test "a damaged file is read or refused, and never panics" (position: u16, new_b
   scenario = parse(file) catch InvalidLine(_) { return }
   expect scenario.steps.map(step => step.at).is_sorted()
 }
+
+// The claims about a session start from what was read, so a misread line would get past them all.
+test "any scenario reads back as it was written" (
+  windows: Windows,
+  moves: List<(Seconds, MessageNumber, Response?)>,
+) {
+  var text = "windows {clock.format(windows.normal)} {clock.format(windows.standby)}\n"
+  var steps = List<Step>()
+  for index, (at, number, reply) in moves.sorted_by(move => move.0) {
+    if reply is some(response) {
+      text.add("{clock.format(at)} pilot {number} {response.word}\n")
+      steps.push(Step { at, message: :pilot(Reply { number, response }) })
+    } else {
+      clearance = Clearance { number, text: "Squawk {index}" }
+      text.add("{clock.format(at)} controller {number} {clearance.text}\n")
+      steps.push(Step { at, message: :controller(clearance) })
+    }
+  }
+
+  scenario = parse(text)
+  expect scenario.windows == windows and scenario.steps == steps
+}
