@@ -34,18 +34,26 @@ Each message has a time in minutes and seconds, a speaker and a message number. 
 ## The encoder
 Every message goes through python/datalink_codec.py, which runs in a process of its own. If that crashes, raises an error, garbles a reply or takes over 5 seconds, the message is tried once more. If that fails too, the transcript shows the message as lost or not sent, and the session goes on. The details of a crash go to standard error.
 
-The exit code is 0 for a whole session, 1 if the encoder lost a message, and 2 if the scenario can't be read or has a mistake, in which case nothing is played.
+The exit code is 0 for a whole session, 1 if the encoder lost a message, and 2 if the scenario can't be read or has a mistake, in which case nothing is played. It's also 2 if the library can't be loaded at the start.
 
 ## What's proved, and what isn't
-**Proved,** for any scenario once it's been read, and whatever the encoder answers:
-- The aircraft carries out a clearance only on a WILCO for that number while its window is open, and never twice. By the end, it has carried out the accepted clearances and no others, and every dialogue is closed.
-- When an open dialogue is given a reply in time, WILCO accepts it, UNABLE refuses it, and STANDBY keeps it open until the longer deadline, counted from the send. A STANDBY never costs time, and a second one changes nothing.
-- A closed dialogue never changes, a message number never gets a second clearance, and a reply changes no dialogue but its own.
-- No dialogue times out before its deadline, and none is left open once the clock has been run to it.
+Here a message *arrives* unless the transcript shows it as lost in the encoder. A reply is *in time* if it arrives after its clearance and within the first window, or within the longer one if a STANDBY arrived in the first. src/rules.stet has the exact rules.
 
-**Checked on every call:** a decoded reply has the message number and the response that the pilot sent.
+**Proved,** for any scenario once it's been read, and whatever the encoder answers:
+- A scenario's messages are in order of time. The transcript is given each of them once, in that order and at its time, and one is only lost if the radio has failed.
+- The aircraft carries out a clearance only on a WILCO that's in time, with no UNABLE arriving between the two. The transcript is given that WILCO first. It's the first clearance that had that number, and it's never carried out twice.
+- Every such WILCO does get its clearance carried out.
+- Every dialogue ends as the rules say: accepted or refused by its first WILCO or UNABLE, if that's in time, not sent if its clearance was lost, and otherwise timed out. The aircraft has carried out the accepted clearances, and no others.
+- A STANDBY never costs time, and a second one changes nothing.
+- A closed dialogue never changes, a message number never gets a second clearance, and a reply changes no dialogue but its own.
+- The clock times a dialogue out at its deadline and no other second, and leaves none open past it.
+
+The proofs stop at what the transcript and the aircraft are told. What they promise will happen is for a session that reaches its end, and it isn't proved that every session does. They would also hold of a radio that lost every message.
+
+**Checked on every call:** a decoded reply has the message number and the response that the pilot sent. Nothing unpacks a clearance's frame, so a wrong one would go unnoticed.
 
 **Only tested:**
-- Reading scenarios, the Python library, and the transcript's wording and marks.
-- That the clock follows the script and each message is delivered at its time, and that the transcript is in order, with a WILCO before its clearance is carried out. Generated sessions are compared with a separate model.
-- That a session goes on after the encoder crashes or hangs. One test really ends the library's process.
+- Reading scenarios, the Python library, the exit code, and the transcript's wording, notes and marks.
+- That each timeout is shown once, and in order among the messages. Generated sessions are compared with a separate model.
+- That a message is lost only if both tries fail.
+- That a session goes on after the encoder crashes or hangs. A script really ends the library's process on each message of a scenario, once and then twice in a row: as it's packed or unpacked, as the session is opened, and as the library is loaded again. Two others make it hang.
