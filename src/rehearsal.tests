@@ -75,3 +75,10 @@ test "a lost reply leaves its dialogue as it was" {
   expect Transcript.story()[2..] == [(60, :timed_out(1))]
   expect Aircraft.carry_out never called
 }
+
+test "a clearance that the pilot refused isn't carried out, even if the UNABLE is lost" {
+  for _ in 0..2 { Encoder.pack_reply.answer_next(:failed(failure)) }
+  session = rehearse(["0:00 controller 1 CLIMB", "0:10 pilot 1 UNABLE", "0:20 pilot 1 WILCO"])
+  expect Aircraft.carry_out never called
+  expect session.by_number.get(1)?.status == :closed(:refused)
+}
