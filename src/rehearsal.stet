@@ -25,6 +25,12 @@ pub fn play(script: Scenario, link: Radio) -> Dialogues {
     shown().size <= script.steps.size and follows(shown(), script.steps[..shown().size])
   }
 
+  // Nothing that the pilot has refused is carried out. This reads the script, so no fault of the
+  // encoder can excuse it.
+  claim before Aircraft.carry_out(clearance) {
+    not rules.has_refused(script.steps[..shown().size], clearance.number)
+  }
+
   // A WILCO that arrives in time does get its clearance carried out.
   claim every clearance: Clearance, sent: Int, wilco: Int {
     if rules.is_accepted(shown(), script.windows, clearance, sent, wilco) { flown().has(clearance) }

@@ -3,6 +3,7 @@
 import ./dialogue { Status, Windows }
 import ./history { Entry }
 import ./messages { Clearance, MessageNumber, Reply, Response }
+import ./scenario { Step }
 
 // The first clearance with this number. Any later one reuses the number, and doesn't count.
 pub spec fn sending(entries: [Entry], number: MessageNumber) -> Entry? {
@@ -79,4 +80,13 @@ pub spec fn is_accepted(
     and is_reply(entries[wilco], number, :wilco)
     and (every index in sent..wilco { not is_reply(entries[index], number, :unable) })
     and entries[wilco].at < sent_at + if is_extended { windows.standby } else { windows.normal }
+}
+
+// The script has an UNABLE for this number, at any time after a clearance that has it.
+pub spec fn has_refused(steps: [Step], number: MessageNumber) -> Bool {
+  any unable in 0..steps.size {
+    steps[unable].message == :pilot(Reply { number, response: :unable }) and any sent in 0..unable {
+      steps[sent].message is :controller(clearance) and clearance.number == number
+    }
+  }
 }
