@@ -32,17 +32,18 @@ Each message has a time in minutes and seconds, a speaker and a message number. 
     The aircraft carried out 1 of 2 clearances.
 
 ## The encoder
-Every message goes through python/datalink_codec.py, which runs in a process of its own. If that crashes, raises an error, garbles a reply or takes over 5 seconds, the message is tried once more. If that fails too, the transcript shows the message as lost or not sent, and the session goes on. The details of a crash go to standard error.
+Every message goes through python/datalink_codec.py, which runs in a process of its own. If that crashes, raises an error, garbles a reply or takes over 5 seconds, the message is tried once more. If that fails too, the transcript shows the message as lost or not sent, and the session goes on. A lost UNABLE still closes its dialogue. The details of a crash go to standard error.
 
 The exit code is 0 for a whole session, 1 if the encoder lost a message, and 2 if the scenario can't be read or has a mistake, in which case nothing is played. It's also 2 if the library can't be loaded at the start.
 
 ## What's proved, and what isn't
-Here a message *arrives* unless the transcript shows it as lost in the encoder. A reply is *in time* if it arrives after its clearance and within the first window, or within the longer one if a STANDBY arrived in the first. src/rules.stet has the exact rules.
+Here a message *arrives* unless the transcript shows it as lost in the encoder, and an UNABLE counts even then. A reply is *in time* if it arrives after its clearance and within the first window, or within the longer one if a STANDBY arrived in the first. src/rules.stet has the exact rules.
 
 **Proved,** for any scenario once it's been read, and whatever the encoder answers:
 - A scenario's messages are in order of time. The transcript is given each of them once, in that order and at its time, and one is only lost if the radio has failed.
 - The aircraft carries out a clearance only on a WILCO that's in time, with no UNABLE arriving between the two. The transcript is given that WILCO first. It's the first clearance that had that number, and it's never carried out twice.
 - Every such WILCO does get its clearance carried out.
+- Once the scenario has answered a clearance with UNABLE, the aircraft doesn't carry it out.
 - Every dialogue ends as the rules say: accepted or refused by its first WILCO or UNABLE, if that's in time, not sent if its clearance was lost, and otherwise timed out. The aircraft has carried out the accepted clearances, and no others.
 - A STANDBY never costs time, and a second one changes nothing.
 - A closed dialogue never changes, a message number never gets a second clearance, and a reply changes no dialogue but its own.

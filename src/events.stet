@@ -11,7 +11,7 @@ pub type Event =
   | clearance_lost(Clearance, Fault)
   | replied(Reply, Effect)
   | unknown_number(Reply)
-  | reply_lost(Reply, Fault)
+  | reply_lost(Reply, Fault, closed_dialogue: Bool)
   | timed_out(MessageNumber)
   | carried_out(Clearance)
 

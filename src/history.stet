@@ -20,7 +20,7 @@ spec fn entry_for(at: Int, event: Event) -> Entry? {
       message: :pilot(reply),
       is_lost: false,
     }
-    :reply_lost(reply, _) => Entry { at, message: :pilot(reply), is_lost: true }
+    :reply_lost(reply, _, _) => Entry { at, message: :pilot(reply), is_lost: true }
     :on_air(_, _) | :timed_out(_) | :carried_out(_) => none
   }
 }

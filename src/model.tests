@@ -35,7 +35,8 @@ fn fate(moves: [Move], number: u32) -> (Int, Text)? {
   for index in send + 1..moves.size {
     move = moves[index]
     at = time_of(moves, index)
-    if move.number != number or move.trouble is :fails_twice or at >= deadline { continue }
+    if move.number != number or at >= deadline { continue }
+    if move.trouble is :fails_twice and move.kind is not :reply(:unable) { continue }
     match move.kind {
       :reply(:wilco) => return (at, "carried out move {send}")
       :reply(:unable) => return (at, "refused")
@@ -90,7 +91,8 @@ fn Recording.endings(self, number: u32) -> List<(Int, Text)> {
   for (at, event) in @entries {
     match event {
       :carried_out(done) if done.number == number => endings.push((at, "carried out {done.text}"))
-      :replied(reply, :refused) if reply.number == number => endings.push((at, "refused"))
+      :replied(reply, :refused) | :reply_lost(reply, _, true) if reply.number == number =>
+        endings.push((at, "refused"))
       :timed_out(expired) if expired == number => endings.push((at, "timed out"))
       else => {}
     }

@@ -224,7 +224,9 @@ fn receive(edit session: Dialogues, link: Radio, now: Seconds, scripted: Reply) 
   claim flown() == to_fly(old session, shown()[0])
 
   received = link.send_reply(scripted) catch fault {
-    Transcript.record(now, :reply_lost(scripted, fault))
+    // The pilot has refused, whether or not the controller hears of it.
+    closed_dialogue = scripted.response is :unable and session.answer(now, scripted) == :refused
+    Transcript.record(now, :reply_lost(scripted, fault, closed_dialogue))
     return
   }
 

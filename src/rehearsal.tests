@@ -68,10 +68,10 @@ test "a lost clearance's WILCO doesn't carry out another" {
   expect Aircraft.carry_out never called
 }
 
-test "a lost reply leaves its dialogue as it was" {
+test "a lost WILCO or STANDBY leaves its dialogue as it was" {
   for _ in 0..2 { Encoder.unpack_reply.answer_next(:failed(failure)) }
-  _ = rehearse(["0:00 controller 1 CLIMB", "0:10 pilot 1 {each("WILCO", "UNABLE", "STANDBY")}"])
-  expect Transcript.story()[1] is (10, :reply_lost(_, :raised(_)))
+  _ = rehearse(["0:00 controller 1 CLIMB", "0:10 pilot 1 {each("WILCO", "STANDBY")}"])
+  expect Transcript.story()[1] is (10, :reply_lost(_, :raised(_), false))
   expect Transcript.story()[2..] == [(60, :timed_out(1))]
   expect Aircraft.carry_out never called
 }
@@ -81,4 +81,12 @@ test "a clearance that the pilot refused isn't carried out, even if the UNABLE i
   session = rehearse(["0:00 controller 1 CLIMB", "0:10 pilot 1 UNABLE", "0:20 pilot 1 WILCO"])
   expect Aircraft.carry_out never called
   expect session.by_number.get(1)?.status == :closed(:refused)
+  expect Transcript.story()[1] is (10, :reply_lost(_, :raised(_), true))
+}
+
+test "a lost UNABLE that's late closes nothing" {
+  for _ in 0..2 { Encoder.unpack_reply.answer_next(:failed(failure)) }
+  session = rehearse(["0:00 controller 1 CLIMB", "1:00 pilot 1 UNABLE"])
+  expect session.by_number.get(1)?.status == :closed(:timed_out)
+  expect Transcript.story()[2] is (60, :reply_lost(_, :raised(_), false))
 }

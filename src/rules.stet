@@ -51,9 +51,9 @@ pub spec fn is_clearance(entry: Entry, number: MessageNumber) -> Bool {
   entry.message is :controller(clearance) and clearance.number == number
 }
 
-// A reply that was lost counts for nothing.
+// A reply that was lost counts for nothing, unless it's an UNABLE.
 pub spec fn is_reply(entry: Entry, number: MessageNumber, response: Response) -> Bool {
-  not entry.is_lost and entry.message == :pilot(Reply { number, response })
+  entry.message == :pilot(Reply { number, response }) and (response is :unable or not entry.is_lost)
 }
 
 // The pilot accepts `clearance`, which is at position `sent`, by a WILCO at position `wilco`. This

@@ -15,7 +15,7 @@ pub fn Printer.new(shows_frames: Bool) -> Printer { Printer { shows_frames } }
 
 pub Printer is Transcript {
   fn record(edit self, at: Int, event: Event) {
-    if event is :clearance_lost(_, _) | :reply_lost(_, _) { @lost_messages += 1 }
+    if event is :clearance_lost(_, _) | :reply_lost(_, _, _) { @lost_messages += 1 }
     if event is :on_air(_, _) and not @shows_frames { return }
     print("{clock.format(at).pad_start(6)}  {describe(event)}")
   }
@@ -53,7 +53,9 @@ fn describe(event: Event) -> Text {
     :clearance_lost(clearance, fault) => controller_says(clearance, "not sent: {fault_text(fault)}")
     :replied(reply, effect) => pilot_says(reply, effect_text(effect))
     :unknown_number(reply) => pilot_says(reply, "ignored: no clearance has this number")
-    :reply_lost(reply, fault) => pilot_says(reply, "lost: {fault_text(fault)}")
+    :reply_lost(reply, fault, false) => pilot_says(reply, "lost: {fault_text(fault)}")
+    :reply_lost(reply, fault, true) =>
+      pilot_says(reply, "refused, though lost: {fault_text(fault)}")
     :timed_out(number) => columns(number, "clock", "TIMED OUT")
     :carried_out(clearance) => columns(clearance.number, "aircraft", "CARRIES OUT {clearance.text}")
   }

@@ -103,6 +103,10 @@ def with_loss_of(index):
         refusal = "raised ValueError: a cockpit display can't show U+0007"
         return 1, play(lines)[1].replace("\ufffd", "").replace(refusal, "crashed")
 
+    if words == "UNABLE":
+        # It closes its dialogue all the same, so only its own line differs.
+        return 1, play(lines)[1].replace("(refused)", "(refused, though lost: the encoder crashed)")
+
     # A reply to an unknown number holds the line's place, and changes no dialogue.
     lines[index] = f"{at} pilot 9 {words}"
     stray = f"#9   pilot       {words} (ignored: no clearance has this number)"

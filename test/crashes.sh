@@ -54,16 +54,15 @@ cat > expected <<END
   0:05  #2   pilot       WILCO (ignored: already refused)
   0:06  #3   pilot       WILCO (ignored: the clearance wasn't sent)
   0:07  #4   controller  DESCEND (reply before 1:07)
-  0:08  #4   pilot       UNABLE (lost: the encoder garbled it)
+  0:08  #4   pilot       UNABLE (refused, though lost: the encoder garbled it)
   0:09  #5   controller  SLOW (not sent: the encoder didn't answer)
-  1:07  #4   clock       TIMED OUT
   2:00  #1   pilot       WILCO (accepted)
   2:00  #1   aircraft    CARRIES OUT CLIMB
 
 [x] #1   accepted    CLIMB
 [ ] #2   refused     TURN
 [ ] #3   not sent    ODD
-[ ] #4   timed out   DESCEND
+[ ] #4   refused     DESCEND
 [ ] #5   not sent    SLOW
 The aircraft carried out 1 of 5 clearances.
 END
