@@ -1,35 +1,134 @@
 #!/usr/bin/env python3
-"""Has a fault leave the library broken, in a copy of the built program.
+"""Has each kind of fault, at each call of the library, leave it broken for good.
 
-That may cost the message that caused it, and no other.
+That may cost the message that caused it, and no other. It runs a copy of the built program.
 """
 
 import os
+import re
 import shutil
 import subprocess
+from concurrent.futures import ThreadPoolExecutor
 from pathlib import Path
 
-# This goes at the end of the library.
-FAULTS = """
+# What the transcript says of each fault.
+FAULTS = {
+    "raise": "raised ValueError: odd",
+    "exit": "crashed",
+    "wrong_type": "crashed",
+    "garble": "garbled it",
+    "slow": "didn't answer",
+    "hang": "didn't answer",
+}
+
+# The line of the scenario that meets the fault, and how its note then begins.
+CALLS = {
+    "pack_clearance": (1, "not sent"),
+    "pack_reply": (2, "lost"),
+    "unpack_reply": (2, "lost"),
+}
+
+# Each has a call, a fault, and whether that comes only on the first try. Nothing unpacks a
+# clearance, so a garbled one isn't noticed. A hung process can't remember that it has hung.
+CASES = [
+    (call, fault, is_once)
+    for call in CALLS
+    for fault in FAULTS
+    for is_once in (False, True)
+    if (call, fault) != ("pack_clearance", "garble") and (fault, is_once) != ("hang", True)
+]
+
+# This goes at the end of the library. A message's number picks its case.
+BREAKAGE = f"""
+
+import os
+import sys
+import time
+
+_CASES = dict(enumerate({CASES!r}, 10))
+_is_broken = False
+
 
 class Session(Session):
-    _unsent = b""
+    _is_broken = False
 
-    def _pack(self, kind, number, payload):
-        self._unsent += payload
-        if b"ODD" in self._unsent:
-            raise ValueError("odd")
-        payload, self._unsent = self._unsent, b""
-        return super()._pack(kind, number, payload)
+    def _answer(self, call, number, right, garbled):
+        global _is_broken
+        if _is_broken or self._is_broken:
+            raise RuntimeError("an earlier fault broke the library")
+        faulty_call, fault, is_once = _CASES.get(number, (None, None, None))
+        if call != faulty_call or (is_once and "HAS_FAILED" in os.environ):
+            return right
+
+        os.environ["HAS_FAILED"] = "yes"
+        _is_broken = self._is_broken = True
+        match fault:
+            case "raise":
+                raise ValueError("odd")
+            case "exit":
+                sys.exit(70)
+            case "wrong_type":
+                return (None, "WILCO") if call == "unpack_reply" else None
+            case "garble":
+                return garbled
+            case "slow" | "hang":
+                time.sleep(6 if fault == "slow" else 600)
+                return right
+
+    def pack_clearance(self, number, text):
+        return self._answer("pack_clearance", number, super().pack_clearance(number, text), None)
+
+    def pack_reply(self, number, response):
+        right, garbled = super().pack_reply(number, response), super().pack_reply(1, "WILCO")
+        return self._answer("pack_reply", number, right, garbled)
+
+    def unpack_reply(self, frame):
+        right = super().unpack_reply(frame)
+        return self._answer("unpack_reply", right[0], right, (1, "WILCO"))
 """
 
 shutil.copy(os.environ["PROGRAM"], "faulty")
 shutil.copytree(os.environ["PROGRAM"] + ".foreign", "faulty.foreign")
 [library] = Path("faulty.foreign").glob("*/project/datalink_codec.py")
 shutil.rmtree(library.with_name("__pycache__"), ignore_errors=True)
-library.write_text(library.read_text() + FAULTS)
+library.write_text(library.read_text() + BREAKAGE)
 
-scenario = "0:00 controller 1 CLIMB\n0:01 controller 2 ODD\n0:02 pilot 1 WILCO"
-run = subprocess.run(["./faulty", "-"], input=scenario, capture_output=True, text=True, timeout=60)
-assert run.stderr == "datalink: messages lost in the encoder: 1\n", run.stdout
-assert "CARRIES OUT CLIMB" in run.stdout, run.stdout
+
+def problem_with(case):
+    call, fault, is_once = case
+    number = 10 + CASES.index(case)
+    scenario = [
+        "0:00 controller 1 CLIMB",
+        f"0:01 controller {number} TURN",
+        f"0:02 pilot {number} STANDBY",
+        "0:03 pilot 1 WILCO",
+        "0:04 controller 2 DESCEND",
+    ]
+
+    notes = [
+        "reply before 1:00",
+        "reply before 1:01",
+        "reply before 3:01",
+        "accepted",
+        "reply before 1:04",
+    ]
+    if not is_once:
+        line, start = CALLS[call]
+        notes[line] = f"{start}: the encoder {FAULTS[fault]}"
+        if call == "pack_clearance":
+            notes[2] = "ignored: the clearance wasn't sent"
+
+    run = subprocess.run(
+        ["./faulty", "-"], input="\n".join(scenario), capture_output=True, text=True, timeout=60
+    )
+    shown = re.findall(r"\((.*)\)$", run.stdout, re.MULTILINE)
+    if (run.returncode, shown) != (0 if is_once else 1, notes):
+        return f"{case} exited with {run.returncode}:\n{run.stdout}"
+    if "still busy" in run.stderr:
+        return f"{case} left a call running"
+    return None
+
+
+with ThreadPoolExecutor(len(CASES)) as pool:
+    problems = [problem for problem in pool.map(problem_with, CASES) if problem]
+assert not problems, f"{problems[0]}\n{len(problems)} of {len(CASES)} cases failed"
