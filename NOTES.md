@@ -23,6 +23,6 @@
 - `windows` comes at most once, before the first message. The first window is at least 0:01, and the second is longer.
 - A scenario is UTF-8. Its keywords may be in any case, and runs of spaces or tabs count as one space. No time may pass 71582788:15.
 - The library refuses a clearance that has a control character, which the transcript shows as U+FFFD.
-- The library's session is opened for the first message, and again after a crash. A fault in opening it counts as a fault on that message.
-- A hang that blocks the library's whole process ends that process within 8 seconds, and is shown as a crash.
-- The library's frame counter starts again after a crash. Nothing depends on it, and only `--frames` shows it.
+- After any fault, datalink_codec.py is loaded again, and the next try opens a new session of it. A fault in opening it counts as a fault on that message.
+- The library's process is ended if one call, or loading it, takes 8 seconds. That uses SIGALRM, so it needs a Unix, and the library has to leave that signal alone.
+- The library's frame counter starts again after any fault. Nothing depends on it, and only `--frames` shows it.

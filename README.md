@@ -32,7 +32,7 @@ Each message has a time in minutes and seconds, a speaker and a message number. 
     The aircraft carried out 1 of 2 clearances.
 
 ## The encoder
-Every message goes through python/datalink_codec.py, which runs in a process of its own. If that crashes, raises an error, garbles a reply or takes over 5 seconds, the message is tried once more. If that fails too, the transcript shows the message as lost or not sent, and the session goes on. A lost UNABLE still closes its dialogue. The details of a crash go to standard error.
+Every message goes through python/datalink_codec.py, which runs in a process of its own. If that crashes, raises an error, garbles a reply or takes over 5 seconds, the library is loaded afresh and the message is tried once more. If that fails too, the transcript shows the message as lost or not sent, and the session goes on. A lost UNABLE still closes its dialogue. The details of a crash go to standard error.
 
 The exit code is 0 for a whole session, 1 if the encoder lost a message, and 2 if the scenario can't be read or has a mistake, in which case nothing is played. It's also 2 if the library can't be loaded at the start.
 
@@ -57,4 +57,4 @@ The proofs stop at what the transcript and the aircraft are told. What they prom
 - Reading scenarios, the Python library, the exit code, and the transcript's wording, notes and marks.
 - That each timeout is shown once, and in order among the messages. Generated sessions are compared with a separate model.
 - That a message is lost only if both tries fail.
-- That a session goes on after the encoder crashes or hangs. A script really ends the library's process on each message of a scenario, once and then twice in a row: as it's packed or unpacked, as the session is opened, and as the library is loaded again. Two others make it hang.
+- That a session goes on after the encoder crashes or hangs. A script really ends the library's process on each message of a scenario, once and then twice in a row: as it's packed or unpacked, as the session is opened, and as the library is loaded again. Others make it hang, or have each kind of fault leave it broken.

@@ -1,27 +1,45 @@
 """The Python side of encoder.stet, which passes each call on to the encoding library."""
 
+import importlib
 import signal
 import threading
 import time
 
-import datalink_codec
 from stet import Clearance, Reply, Response
 
-# This is after encoder.stet gives up on a call, and before it gives up on the second try.
+# This is after encoder.stet gives up on a call, and before it gives up on the reset that follows.
 _STUCK_SECONDS = 8
 
 
-def _put_off_alarm():
-    """Has the kernel end the process if a call hangs while it holds the interpreter's lock.
+class _Turn:
+    """Lets one call at a time into the library, and has the kernel end the process if it hangs.
 
-    Such a hang would block every later call. As a crash, it leaves them a new process.
+    Nothing else can stop a hung call. As a crash, it leaves later calls a new process.
     """
-    while True:
+
+    _lock = threading.Lock()
+
+    def __enter__(self):
+        self._lock.acquire()
         signal.alarm(_STUCK_SECONDS)
+
+    def __exit__(self, *_error):
+        self._lock.release()
+
+
+def _put_off_alarm():
+    """Takes an empty turn each second, so that the alarm only rings if the library is stuck."""
+    while True:
+        with _Turn():
+            pass
         time.sleep(1)
 
 
 threading.Thread(target=_put_off_alarm, daemon=True).start()
+
+# Loading the library runs its code, which may hang too.
+with _Turn():
+    import datalink_codec
 
 
 class Session:
@@ -40,15 +58,27 @@ class Session:
             self._codec = datalink_codec.Session()
         return self._codec
 
+    def discard_codec(self):
+        self._codec = None
+
+
+def reset(session: Session) -> None:
+    with _Turn():
+        session.discard_codec()
+        importlib.reload(datalink_codec)
+
 
 def pack_clearance(session: Session, clearance: Clearance) -> bytes:
-    return session.codec.pack_clearance(clearance.number, clearance.text)
+    with _Turn():
+        return session.codec.pack_clearance(clearance.number, clearance.text)
 
 
 def pack_reply(session: Session, reply: Reply) -> bytes:
-    return session.codec.pack_reply(reply.number, reply.response.upper())
+    with _Turn():
+        return session.codec.pack_reply(reply.number, reply.response.upper())
 
 
 def unpack_reply(session: Session, frame: bytes, _sent: Reply) -> Reply:
-    number, word = session.codec.unpack_reply(frame)
+    with _Turn():
+        number, word = session.codec.unpack_reply(frame)
     return Reply(number, Response(word.lower()))

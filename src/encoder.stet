@@ -11,6 +11,10 @@ pub port Encoder {
   // This calls nothing in the library, since a fault here couldn't be contained.
   Session.open() -> Session
 
+  // Drops the library's object, and loads the library again. If a call is still running, this waits
+  // until it returns or its process is ended.
+  reset(session: Session) within 5s
+
   pack_clearance(session: Session, clearance: Clearance) within 5s
     -> ok(Frame) | failed(glue.LibraryError)
 

@@ -16,7 +16,7 @@ pub type Radio { session: Session }
 pub fn Radio.open() -> Radio { Radio { session: reopen.after_crash(() => Session.open()) } }
 
 pub fn Radio.send_clearance(self, clearance: Clearance) -> Frame {
-  with_second_try(() => match Encoder.pack_clearance(@session, clearance) {
+  @with_second_try(() => match Encoder.pack_clearance(@session, clearance) {
     :ok(frame) => frame
     :failed(error) => fail Fault.raised(error.message)
     :malformed => fail Fault.garbled
@@ -29,7 +29,7 @@ pub fn Radio.send_reply(self, reply: Reply) -> Received {
   // A reply arrives as it was sent, or not at all.
   claim if succeeds { result.reply == reply }
 
-  with_second_try(() => {
+  @with_second_try(() => {
     frame = match Encoder.pack_reply(@session, reply) {
       :ok(packed) => packed
       :failed(error) => fail Fault.raised(error.message)
@@ -47,8 +47,17 @@ pub fn Radio.send_reply(self, reply: Reply) -> Received {
 }
 
 // A fault that the message didn't cause shouldn't change the lesson, so it's tried once more.
-fn with_second_try<R: Copy + Owned>(encode: concurrent fn() -> R fails Fault) -> R {
-  contained(encode) catch _ { contained(encode) }
+fn Radio.with_second_try<R: Copy + Owned>(self, encode: concurrent fn() -> R fails Fault) -> R {
+  @try_once(encode) catch _ { @try_once(encode) }
+}
+
+// Any fault may have left the library broken, so the next try starts afresh.
+fn Radio.try_once<R: Copy + Owned>(self, encode: concurrent fn() -> R fails Fault) -> R {
+  contained(encode) catch fault {
+    // If this fails too, either the process has ended or the next try's fault brings another reset.
+    contained(() => { _ = Encoder.reset(@session) }) catch _ {}
+    fail fault
+  }
 }
 
 // A call of the encoder panics if its process dies, or if its answer breaks the guarded claim.

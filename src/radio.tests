@@ -8,7 +8,7 @@ const unable = Reply { number: 1, response: :unable }
 type CrashesOn13 {}
 
 CrashesOn13 is Encoder {
-  forward open, pack_reply, unpack_reply
+  forward open, reset, pack_reply, unpack_reply
 
   fn pack_clearance(self, session: Session, clearance: Clearance) -> Encoder.pack_clearance {
     if clearance.number == 13 { panic("the library's process ended") }
@@ -20,7 +20,7 @@ CrashesOn13 is Encoder {
 type AlwaysDecodes { reply: Reply }
 
 AlwaysDecodes is Encoder {
-  forward open, pack_clearance, pack_reply
+  forward open, reset, pack_clearance, pack_reply
 
   fn unpack_reply(self, _session: Session, _frame: [u8], _sent: Reply) -> Encoder.unpack_reply {
     :ok(@reply)
@@ -104,6 +104,7 @@ test "a clearance is lost only if both tries fail" {
   }
 
   expect Encoder.pack_clearance.calls.size == attempts.size
+  expect Encoder.reset.calls.size == attempts.count(attempt => attempt is not :works)
 }
 
 test "a reply is lost only if both tries fail, in packing or in unpacking" {
@@ -134,4 +135,5 @@ test "a reply is lost only if both tries fail, in packing or in unpacking" {
   }
 
   expect Encoder.pack_reply.calls.size == attempts.size
+  expect Encoder.reset.calls.size == attempts.count(attempt => attempt is not :works)
 }

@@ -127,8 +127,12 @@ for index, line in enumerate(SCENARIO):
     # The session is opened for the first message, and again after each crash.
     for first in points_of(line) + (["open"] if index == 0 else []):
         check([first], undisturbed)
-        for second in points_of(line) + ["open", "load"]:
+        for second in points_of(line) + ["open"]:
             check([first, second], lost)
+
+        # The reset between the tries loads the library, and then the second try does.
+        check([first, "load"], undisturbed)
+        check([first, "load", "load"], lost)
 
 # Crashes don't add up: each message gets its own second try.
 check([points_of(line)[-1] for line in SCENARIO], undisturbed)

@@ -12,7 +12,8 @@ cat >> "$library" <<'END'
 import os
 import time
 
-_frames_packed = 0
+# The count is the process's, so it outlasts a reload.
+_frames_packed = globals().get("_frames_packed", 0)
 
 
 class Session(Session):

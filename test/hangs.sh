@@ -39,7 +39,7 @@ END
 
 cat > expected <<END
   0:00  #1   controller  CLIMB (reply before 1:00)
-  0:01  #2   controller  STUCK (not sent: the encoder crashed)
+  0:01  #2   controller  STUCK (not sent: the encoder didn't answer)
   0:02  #1   pilot       WILCO (accepted)
   0:02  #1   aircraft    CARRIES OUT CLIMB
 

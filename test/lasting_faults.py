@@ -117,6 +117,9 @@ def problem_with(case):
         notes[line] = f"{start}: the encoder {FAULTS[fault]}"
         if call == "pack_clearance":
             notes[2] = "ignored: the clearance wasn't sent"
+        if (call, fault) == ("pack_reply", "garble"):
+            # The same try goes on to unpack the frame, with the library broken.
+            notes[2] = "lost: the encoder raised RuntimeError: an earlier fault broke the library"
 
     run = subprocess.run(
         ["./faulty", "-"], input="\n".join(scenario), capture_output=True, text=True, timeout=60
