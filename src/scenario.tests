@@ -89,3 +89,8 @@ test "any scenario reads back as it was written" (
   scenario = parse(text)
   expect scenario.windows == windows and scenario.steps == steps
 }
+
+test "a line that ends with a carriage return alone doesn't swallow the next" {
+  expect parse("# Lesson\r0:00 controller 1 CLIMB\r0:10 pilot 1 UNABLE\r")
+    == parse("0:00 controller 1 CLIMB\n0:10 pilot 1 UNABLE\n")
+}
