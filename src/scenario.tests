@@ -68,26 +68,47 @@ test "a damaged file is read or refused, and never panics" (position: u16, new_b
   expect scenario.steps.map(step => step.at).is_sorted()
 }
 
+// All that Unicode says must end a line.
+table LineEnd         | characters: Str {
+  line_feed           | "\n"
+  cr_lf               | "\r\n"
+  carriage_return     | "\r"
+  vertical_tab        | "\u{b}"
+  form_feed           | "\u{c}"
+  next_line           | "\u{85}"
+  line_separator      | "\u{2028}"
+  paragraph_separator | "\u{2029}"
+}
+
 // The claims about a session start from what was read, so a misread line would get past them all.
 test "any scenario reads back as it was written" (
   windows: Windows,
-  moves: List<(Seconds, MessageNumber, Response?)>,
+  moves: List<(Seconds, MessageNumber, Response?, LineEnd)>,
 ) {
   var text = "windows {clock.format(windows.normal)} {clock.format(windows.standby)}\n"
   var steps = List<Step>()
-  for index, (at, number, reply) in moves.sorted_by(move => move.0) {
+  for index, (at, number, reply, end) in moves.sorted_by(move => move.0) {
+    text.add("# Step {index}{end.characters}")
     if reply is some(response) {
-      text.add("{clock.format(at)} pilot {number} {response.word}\n")
+      text.add("{clock.format(at)} pilot {number} {response.word}{end.characters}")
       steps.push(Step { at, message: :pilot(Reply { number, response }) })
     } else {
       clearance = Clearance { number, text: "Squawk {index}" }
-      text.add("{clock.format(at)} controller {number} {clearance.text}\n")
+      text.add("{clock.format(at)} controller {number} {clearance.text}{end.characters}")
       steps.push(Step { at, message: :controller(clearance) })
     }
   }
 
   scenario = parse(text)
   expect scenario.windows == windows and scenario.steps == steps
+}
+
+test "any line end counts as one line in a mistake's report" {
+  end = each(LineEnd.all).characters
+  expect parse("0:10 controller 1 CLIMB{end}{end}0:10 pilot 1 ROGER{end}") fails InvalidLine {
+    line_number: 3,
+    problem: :bad_response,
+  }
 }
 
 test "a line that ends with a carriage return alone doesn't swallow the next" {
