@@ -22,6 +22,7 @@
 - After the last message, the clock runs on until every dialogue is closed.
 - `windows` comes at most once, before the first message. The first window is at least 0:01, and the second is longer.
 - A scenario is UTF-8. Its keywords may be in any case, and runs of spaces or tabs count as one space. No time may pass 71582788:15.
+- A line ends with LF, CR LF, CR, a vertical tab, a form feed, U+0085, U+2028 or U+2029.
 - The library refuses a clearance that has a control character, which the transcript shows as U+FFFD.
 - After any fault, datalink_codec.py is loaded again, and the next try opens a new session of it. A fault in opening it counts as a fault on that message.
 - The library's process is ended if one call, or loading it, takes 8 seconds. That uses SIGALRM, so it needs a Unix, and the library has to leave that signal alone.

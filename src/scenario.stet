@@ -36,9 +36,28 @@ pub data InvalidLine { line_number: Int, problem: Problem }
 
 const byte_order_mark: [u8] = [0xef, 0xbb, 0xbf]
 
+// CR LF comes first, so that it ends just one line.
+const other_line_ends: List<Text> = [
+  "\r\n",
+  "\r",
+  "\u{b}",
+  "\u{c}",
+  "\u{85}",
+  "\u{2028}",
+  "\u{2029}",
+]
+
+// Ends every line with LF. A line end that was missed would hide the next line's message in a
+// comment or a clearance.
+fn with_plain_line_ends(file: [u8]) -> List<u8> {
+  var plain = copy file
+  for line_end in other_line_ends { plain = plain.replace(line_end, "\n") }
+  plain
+}
+
 pub fn parse(file: [u8]) -> Scenario {
   var windows: Windows? = none, steps = List<Step>(), line_number = 0
-  for line in (file.strip_prefix(byte_order_mark) else file).split('\n') {
+  for line in with_plain_line_ends(file.strip_prefix(byte_order_mark) else file).split('\n') {
     line_number += 1
     {
       words = (line.utf8() else fail Problem.not_utf8).words().list()
