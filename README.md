@@ -34,7 +34,7 @@ Each message has a time in minutes and seconds, a speaker and a message number. 
 ## The encoder
 Every message goes through python/datalink_codec.py, which runs in a process of its own. If that crashes, raises an error, garbles a reply or takes over 5 seconds, the library is loaded afresh and the message is tried once more. If that fails too, the transcript shows the message as lost or not sent, and the session goes on. A lost UNABLE still closes its dialogue. The details of a crash go to standard error.
 
-The exit code is 0 for a whole session, 1 if the encoder lost a message, and 2 if the scenario can't be read or has a mistake, in which case nothing is played. It's also 2 if the library can't be loaded at the start.
+The exit code is 0 for a whole session, 1 if the encoder lost a message, and 2 if the scenario can't be read or has a mistake, in which case nothing is played. It's also 2 if the library can't be loaded at the start, and 101 if the transcript can't be written.
 
 ## What's proved, and what isn't
 Here a message *arrives* unless the transcript shows it as lost in the encoder, and an UNABLE counts even then. A reply is *in time* if it arrives after its clearance and within the first window, or within the longer one if a STANDBY arrived in the first. src/rules.stet has the exact rules.
