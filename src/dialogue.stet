@@ -7,13 +7,14 @@ pub type Seconds = u32
 // How long the pilot has to close a dialogue. Both are counted from when the clearance was sent.
 pub data Windows { normal: Seconds, standby: Seconds } where 0 < normal < standby
 
-pub type Outcome = accepted | refused | timed_out | not_sent
+pub type Outcome = accepted | refused | withdrawn | timed_out | not_sent
 pub type Status = waiting | standing_by | closed(Outcome)
 
-// What a reply did to its dialogue.
+// What a reply or a DISREGARD did to its dialogue.
 pub type Effect =
   | accepted
   | refused
+  | withdrawn
   | extended(deadline: Int)
   | already_extended
   | already_closed(Outcome)
@@ -118,4 +119,11 @@ pub fn Dialogue.answer(edit self, now: Seconds, response: Response) -> Effect {
       :extended(Int(@sent_at) + @windows.standby)
     }
   }
+}
+
+pub fn Dialogue.withdraw(edit self, now: Seconds) -> Effect {
+  @expire(now)
+  if @status is :closed(outcome) { return :already_closed(outcome) }
+  @status = :closed(:withdrawn)
+  :withdrawn
 }

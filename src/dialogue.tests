@@ -52,3 +52,10 @@ test "a deadline may be past the last time that a scenario can give" {
   var dialogue = Dialogue.sent(climb, last, Windows { normal: last - 1, standby: last })
   expect dialogue.answer(last, :standby) == :extended(2 * Int(last))
 }
+
+test "a dialogue can be withdrawn until the second before its deadline, and nothing undoes that" {
+  var dialogue = sent_at_10(), too_slow = sent_at_10()
+  expect dialogue.withdraw(69) == :withdrawn
+  expect dialogue.answer(69, each(Response.all)) == :already_closed(:withdrawn)
+  expect too_slow.withdraw(70) == :already_closed(:timed_out)
+}

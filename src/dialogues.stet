@@ -74,6 +74,16 @@ pub fn Dialogues.answer(edit self, now: Seconds, reply: Reply) -> Effect? {
   effect
 }
 
+// Returns none if no clearance has had this number.
+pub fn Dialogues.withdraw(edit self, now: Seconds, number: MessageNumber) -> Effect? {
+  claim (result == :withdrawn) == (old self).is_open_at(number, now)
+  claim if result == :withdrawn { @by_number.get(number)?.status == :closed(:withdrawn) }
+  claim @only_changed(number, old @by_number)
+
+  edit dialogue = @by_number.get(number) else return none
+  dialogue.withdraw(now)
+}
+
 // Times out the dialogue whose window ran out first, and returns its timer. Returns none once no
 // window has run out by `now`.
 pub fn Dialogues.expire_next(edit self, now: Int) -> Timer? {

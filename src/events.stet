@@ -12,6 +12,8 @@ pub type Event =
   | replied(Reply, Effect)
   | unknown_number(Reply)
   | reply_lost(Reply, Fault, closed_dialogue: Bool)
+  | disregarded(MessageNumber, Effect?)  // It has no effect if no clearance has the number.
+  | disregard_lost(MessageNumber, Fault, closed_dialogue: Bool)
   | timed_out(MessageNumber)
   | carried_out(Clearance)
 

@@ -101,3 +101,43 @@ test "nothing is played if the scenario is missing or has a mistake" with scenar
       }
   })
 }
+
+test "a DISREGARD withdraws an open dialogue, and is otherwise ignored" with scenarios {
+  input = lines([
+    "0:00 controller 1 CLIMB TO FL350",
+    "0:05 controller 2 WHEN READY DESCEND TO FL200",
+    "0:10 controller 3 disregard",
+    "0:15 controller 3 DISREGARD THE ATIS",
+    "0:20 pilot 2 STANDBY",
+    "0:30 pilot 1 WILCO",
+    "1:15 controller 3 DISREGARD",
+    "2:00 controller 2 Disregard",
+    "2:00 pilot 2 WILCO",
+    "2:10 controller 2 DISREGARD",
+    "2:20 controller 2 SQUAWK 7000",
+  ])
+  with_tool(() => {
+    expect run_command("-", input: input) == CommandResult {
+      stdout: lines([
+        "  0:00  #1   controller  CLIMB TO FL350 (reply before 1:00)",
+        "  0:05  #2   controller  WHEN READY DESCEND TO FL200 (reply before 1:05)",
+        "  0:10  #3   controller  DISREGARD (ignored: no clearance has this number)",
+        "  0:15  #3   controller  DISREGARD THE ATIS (reply before 1:15)",
+        "  0:20  #2   pilot       STANDBY (reply before 3:05)",
+        "  0:30  #1   pilot       WILCO (accepted)",
+        "  0:30  #1   aircraft    CARRIES OUT CLIMB TO FL350",
+        "  1:15  #3   clock       TIMED OUT",
+        "  1:15  #3   controller  DISREGARD (ignored: already timed out)",
+        "  2:00  #2   controller  DISREGARD (withdrawn)",
+        "  2:00  #2   pilot       WILCO (ignored: already withdrawn)",
+        "  2:10  #2   controller  DISREGARD (ignored: already withdrawn)",
+        "  2:20  #2   controller  SQUAWK 7000 (not sent: its number is already used)",
+        "",
+        "[x] #1   accepted    CLIMB TO FL350",
+        "[ ] #2   withdrawn   WHEN READY DESCEND TO FL200",
+        "[ ] #3   timed out   DISREGARD THE ATIS",
+        "The aircraft carried out 1 of 3 clearances.",
+      ]),
+    }
+  })
+}

@@ -11,5 +11,8 @@ pub table Response | word: Str {
 
 pub data Clearance { number: MessageNumber, text: Text }
 
+// A controller's message of this word alone withdraws the clearance that has its number.
+pub const disregard_word: Str = "DISREGARD"
+
 // The number is that of the clearance that it answers.
 pub data Reply { number: MessageNumber, response: Response }

@@ -1,5 +1,5 @@
-// Compares whole sessions with a slow model that's written from SPEC.md. The model keeps no table
-// or timers: it finds each clearance's fate by reading the script.
+// Compares whole sessions with a slow model that's written from SPEC.md and NOTES.md. The model
+// keeps no table or timers: it finds each clearance's fate by reading the script.
 import ./aircraft { Aircraft, SimulatedAircraft }
 import ./encoder { Encoder }
 import ./events { Event, Transcript }
@@ -14,7 +14,7 @@ const standby_window = 6
 
 type Number = u32 where it <= 2
 type Pause = Int where 0 <= it <= 2
-type Kind = clearance | reply(Response)
+type Kind = clearance | disregard | reply(Response)
 type Trouble = fine | fails_once | fails_twice
 
 data Move { pause: Pause, number: Number, kind: Kind, trouble: Trouble }
@@ -36,11 +36,12 @@ fn fate(moves: [Move], number: u32) -> (Int, Text)? {
     move = moves[index]
     at = time_of(moves, index)
     if move.number != number or at >= deadline { continue }
-    if move.trouble is :fails_twice and move.kind is not :reply(:unable) { continue }
+    if move.trouble is :fails_twice and move.kind is not :reply(:unable) | :disregard { continue }
     match move.kind {
       :reply(:wilco) => return (at, "carried out move {send}")
       :reply(:unable) => return (at, "refused")
       :reply(:standby) => deadline = sent_at + standby_window
+      :disregard => return (at, "withdrawn")
       :clearance => {}
     }
   }
@@ -54,6 +55,7 @@ fn script_of(moves: [Move]) -> Text {
     at = time_of(moves, index)
     message = match move.kind {
       :clearance => "controller {move.number} move {index}"
+      :disregard => "controller {move.number} disregard"
       :reply(response) => "pilot {move.number} {response.name}"
     }
 
@@ -72,7 +74,7 @@ fn arrange_trouble(moves: [Move]) {
       if move.trouble is :fails_twice { continue }
       Encoder.pack_reply.answer_next(:ok([]))
       Encoder.unpack_reply.answer_next(:ok(Reply { number: move.number, response }))
-    } else if first_send(moves, move.number) == index {
+    } else if move.kind is :disregard or first_send(moves, move.number) == index {
       for _ in 0..failures { Encoder.pack_clearance.answer_next(:malformed) }
       if move.trouble is not :fails_twice { Encoder.pack_clearance.answer_next(:ok([])) }
     }
@@ -93,6 +95,8 @@ fn Recording.endings(self, number: u32) -> List<(Int, Text)> {
       :carried_out(done) if done.number == number => endings.push((at, "carried out {done.text}"))
       :replied(reply, :refused) | :reply_lost(reply, _, true) if reply.number == number =>
         endings.push((at, "refused"))
+      :disregarded(named, some(:withdrawn)) | :disregard_lost(named, _, true) if named == number =>
+        endings.push((at, "withdrawn"))
       :timed_out(expired) if expired == number => endings.push((at, "timed out"))
       else => {}
     }

@@ -6,7 +6,7 @@ import ./dialogue { Dialogue, Seconds, Status, Windows }
 import ./dialogues { Dialogues }
 import ./events { Transcript }
 import ./history { Entry, flown, follows, shown }
-import ./messages { Clearance, MessageNumber, Reply }
+import ./messages { Clearance, MessageNumber, Reply, disregard_word }
 import ./radio { Radio }
 import ./rules
 import ./scenario { Scenario }
@@ -74,6 +74,7 @@ pub fn play(script: Scenario, link: Radio) -> Dialogues {
     spec before_message = session
     match step.message {
       :controller(clearance) => send(edit session, link, step.at, clearance, script.windows)
+      :disregard(number) => withdraw(edit session, link, step.at, number)
       :pilot(reply) => receive(edit session, link, step.at, reply)
     }
 
@@ -208,6 +209,18 @@ fn send(
   session.add(opened)
   deadline = opened.deadline() else panic("a new dialogue is open")
   Transcript.record(now, :sent(clearance, deadline))
+}
+
+fn withdraw(edit session: Dialogues, link: Radio, now: Seconds, number: MessageNumber) {
+  // The controller has withdrawn it, whether or not the pilot hears of it.
+  effect = session.withdraw(now, number)
+  frame = link.send_clearance(Clearance { number, text: disregard_word }) catch fault {
+    Transcript.record(now, :disregard_lost(number, fault, effect == :withdrawn))
+    return
+  }
+
+  Transcript.record(now, :on_air(number, frame))
+  Transcript.record(now, :disregarded(number, effect))
 }
 
 fn receive(edit session: Dialogues, link: Radio, now: Seconds, scripted: Reply) {

@@ -1,11 +1,11 @@
 // Reads a scenario file, which scripts both sides of a session. README.md describes the format.
 import ./clock
 import ./dialogue { Seconds, Windows }
-import ./messages { Clearance, MessageNumber, Reply, Response }
+import ./messages { Clearance, MessageNumber, Reply, Response, disregard_word }
 
 const default_windows = Windows { normal: 60, standby: 180 }
 
-pub type Message = controller(Clearance) | pilot(Reply)
+pub type Message = controller(Clearance) | disregard(MessageNumber) | pilot(Reply)
 pub data Step { at: Seconds, message: Message }
 
 pub type Scenario { pub readonly windows: Windows, pub readonly steps: List<Step> }
@@ -94,16 +94,18 @@ fn parse_windows(words: [Str]) -> Windows {
 fn parse_message(words: [Str]) -> Message {
   speaker = words.first() else fail Problem.bad_speaker
   match speaker.lower_ascii() {
-    "controller" => :controller(parse_clearance(words[1..]))
+    "controller" => parse_instruction(words[1..])
     "pilot" => :pilot(parse_reply(words[1..]))
     else => fail Problem.bad_speaker
   }
 }
 
-fn parse_clearance(words: [Str]) -> Clearance {
+fn parse_instruction(words: [Str]) -> Message {
   number = leading_number(words) else fail Problem.bad_number
   if words.size == 1 { fail Problem.no_clearance }
-  Clearance { number, text: words[1..].join(" ") }
+  text = words[1..].join(" ")
+  if text.equals_no_case_ascii(disregard_word) { return :disregard(number) }
+  :controller(Clearance { number, text })
 }
 
 fn parse_reply(words: [Str]) -> Reply {

@@ -115,3 +115,12 @@ test "a line that ends with a carriage return alone doesn't swallow the next" {
   expect parse("# Lesson\r0:00 controller 1 CLIMB\r0:10 pilot 1 UNABLE\r")
     == parse("0:00 controller 1 CLIMB\n0:10 pilot 1 UNABLE\n")
 }
+
+test "only the word DISREGARD by itself withdraws" {
+  expect parse("0:00 controller 1  {each("DISREGARD", "disRegard")} ").steps
+    == [Step { at: 0, message: :disregard(1) }]
+
+  text = each("DISREGARD THE ATIS", "DISREGARD,", "DISREGARDED")
+  expect parse("0:00 controller 1 {text}").steps
+    == [Step { at: 0, message: :controller(Clearance { number: 1, text }) }]
+}

@@ -6,7 +6,7 @@ import ./clock
 import ./dialogue { Effect, Outcome }
 import ./dialogues { Dialogues }
 import ./events { Event, Transcript }
-import ./messages { Clearance, MessageNumber, Reply }
+import ./messages { Clearance, MessageNumber, Reply, disregard_word }
 import ./radio { Fault }
 
 pub type Printer { shows_frames: Bool, pub readonly lost_messages: Int = 0 }
@@ -15,7 +15,10 @@ pub fn Printer.new(shows_frames: Bool) -> Printer { Printer { shows_frames } }
 
 pub Printer is Transcript {
   fn record(edit self, at: Int, event: Event) {
-    if event is :clearance_lost(_, _) | :reply_lost(_, _, _) { @lost_messages += 1 }
+    if event is :clearance_lost(_, _) | :reply_lost(_, _, _) | :disregard_lost(_, _, _) {
+      @lost_messages += 1
+    }
+
     if event is :on_air(_, _) and not @shows_frames { return }
     print("{clock.format(at).pad_start(6)}  {describe(event)}")
   }
@@ -52,10 +55,15 @@ fn describe(event: Event) -> Text {
     :number_reused(clearance) => controller_says(clearance, "not sent: its number is already used")
     :clearance_lost(clearance, fault) => controller_says(clearance, "not sent: {fault_text(fault)}")
     :replied(reply, effect) => pilot_says(reply, effect_text(effect))
-    :unknown_number(reply) => pilot_says(reply, "ignored: no clearance has this number")
+    :unknown_number(reply) => pilot_says(reply, effect_text(none))
     :reply_lost(reply, fault, false) => pilot_says(reply, "lost: {fault_text(fault)}")
     :reply_lost(reply, fault, true) =>
       pilot_says(reply, "refused, though lost: {fault_text(fault)}")
+    :disregarded(number, effect) => controller_withdraws(number, effect_text(effect))
+    :disregard_lost(number, fault, false) =>
+      controller_withdraws(number, "lost: {fault_text(fault)}")
+    :disregard_lost(number, fault, true) =>
+      controller_withdraws(number, "withdrawn, though lost: {fault_text(fault)}")
     :timed_out(number) => columns(number, "clock", "TIMED OUT")
     :carried_out(clearance) => columns(clearance.number, "aircraft", "CARRIES OUT {clearance.text}")
   }
@@ -65,14 +73,20 @@ fn controller_says(clearance: Clearance, note: Str) -> Text {
   columns(clearance.number, "controller", "{clearance.text} ({note})")
 }
 
+fn controller_withdraws(number: MessageNumber, note: Str) -> Text {
+  columns(number, "controller", "{disregard_word} ({note})")
+}
+
 fn pilot_says(reply: Reply, note: Str) -> Text {
   columns(reply.number, "pilot", "{reply.response.word} ({note})")
 }
 
-fn effect_text(effect: Effect) -> Text {
-  match effect {
+fn effect_text(effect: Effect?) -> Text {
+  known = effect else return "ignored: no clearance has this number"
+  match known {
     :accepted => "accepted"
     :refused => "refused"
+    :withdrawn => "withdrawn"
     :extended(deadline) => "reply before {clock.format(deadline)}"
     :already_extended => "no change: already standing by"
     :already_closed(:not_sent) => "ignored: the clearance wasn't sent"
@@ -83,6 +97,7 @@ fn effect_text(effect: Effect) -> Text {
 table outcome_text(outcome: Outcome) -> Str {
   :accepted  => "accepted"
   :refused   => "refused"
+  :withdrawn => "withdrawn"
   :timed_out => "timed out"
   :not_sent  => "not sent"
 }

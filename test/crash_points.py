@@ -20,6 +20,10 @@ SCENARIO = [
     "0:30 pilot 2 WILCO",
     "0:40 controller 4 HOLD",
     "0:50 pilot 4 WILCO",
+    "0:51 controller 5 SQUAWK",
+    "0:52 controller 5 DISREGARD",
+    "0:53 pilot 5 WILCO",
+    "0:54 controller 4 DISREGARD",
     "2:00 pilot 1 WILCO",
 ]
 
@@ -97,6 +101,15 @@ def with_loss_of(index):
     """Returns what a session should give if one message is lost, from a run with no crash."""
     at, speaker, number, words = SCENARIO[index].split()
     lines = list(SCENARIO)
+    if words == "DISREGARD":
+        # It closes an open dialogue all the same, so only its own line differs.
+        start = f"#{number}   controller  DISREGARD"
+        was, note = {
+            "5": ("withdrawn", "withdrawn, though lost"),
+            "4": ("ignored: already accepted", "lost"),
+        }[number]
+        return 1, play(lines)[1].replace(f"{start} ({was})", f"{start} ({note}: the encoder crashed)")
+
     if speaker == "controller":
         # The library refuses a control character, which loses the clearance another way.
         lines[index] += "\a"
@@ -120,7 +133,7 @@ def check(plan, expected):
 
 
 undisturbed = play(SCENARIO)
-assert undisturbed[0] == 0 and undisturbed[1].endswith("carried out 2 of 4 clearances.\n")
+assert undisturbed[0] == 0 and undisturbed[1].endswith("carried out 2 of 5 clearances.\n")
 
 for index, line in enumerate(SCENARIO):
     lost = with_loss_of(index)
@@ -140,4 +153,4 @@ check([points_of(line)[-1] for line in SCENARIO], undisturbed)
 # If the library can never be opened, every message is lost, and the session still ends.
 code, output = play(SCENARIO, ["open"] * 2 * len(SCENARIO))
 assert code == 1 and output.count("the encoder crashed") == len(SCENARIO), output
-assert output.endswith("carried out 0 of 4 clearances.\n"), output
+assert output.endswith("carried out 0 of 5 clearances.\n"), output
