@@ -141,3 +141,24 @@ test "a DISREGARD withdraws an open dialogue, and is otherwise ignored" with sce
     }
   })
 }
+
+test "nothing is played if the `aircraft` line or a clearance's part has a mistake" with scenarios {
+  (input, complaint) = each(
+    (
+      "aircraft FL310 090 280\n0:00 controller 1 CLIMB TO FL350\n0:10 controller 2 SQUAWK 7000, WHEN READY DESCEND TO FL200\n",
+      "line 3: a part of this clearance looks like a level, a course or a speed, but fits none of their forms",
+    ),
+    (
+      "aircraft FL310 090 280\n0:00 controller 1 FLY HEADING 270, PROCEED DIRECT TO KONAN\n",
+      "line 2: this clearance sets the level, the course or the speed twice",
+    ),
+    (
+      "aircraft FL310 361 280\n0:00 controller 1 CLIMB TO FL350\n",
+      "line 1: expected a level, a heading from 001 to 360 and a speed, as in `aircraft FL310 090 280`",
+    ),
+  )
+  with_tool(() => {
+    expect run_command("-", input: input)
+      == CommandResult { exit_code: 2, stderr: "datalink: {complaint}\n" }
+  })
+}

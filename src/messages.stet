@@ -1,4 +1,5 @@
 // What the controller and the pilot say to each other.
+import ./flight { Changes }
 
 // A frame has four bytes for this.
 pub type MessageNumber = u32
@@ -9,7 +10,8 @@ pub table Response | word: Str {
   standby          | "STANDBY"
 }
 
-pub data Clearance { number: MessageNumber, text: Text }
+// It changes nothing unless its scenario has an `aircraft` line.
+pub data Clearance { number: MessageNumber, text: Text, changes: Changes = Changes {} }
 
 // A controller's message of this word alone withdraws the clearance that has its number.
 pub const disregard_word: Str = "DISREGARD"

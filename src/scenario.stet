@@ -1,14 +1,20 @@
 // Reads a scenario file, which scripts both sides of a session. README.md describes the format.
 import ./clock
 import ./dialogue { Seconds, Windows }
+import ./flight { Changes, Flight }
 import ./messages { Clearance, MessageNumber, Reply, Response, disregard_word }
+import ./phrases
 
 const default_windows = Windows { normal: 60, standby: 180 }
 
 pub type Message = controller(Clearance) | disregard(MessageNumber) | pilot(Reply)
 pub data Step { at: Seconds, message: Message }
 
-pub type Scenario { pub readonly windows: Windows, pub readonly steps: List<Step> }
+pub type Scenario {
+  pub readonly windows: Windows,
+  pub readonly start: Flight? = none,  // from the `aircraft` line
+  pub readonly steps: List<Step>,
+}
   claim is_in_order(@steps)
 
 // Time never goes backward. Several steps may share a second.
@@ -18,18 +24,22 @@ pub spec fn is_in_order(steps: [Step]) -> Bool {
   }
 }
 
-pub table Problem   | message: LogLine {
-  not_utf8          | "the line isn't UTF-8"
-  bad_time          | "expected a time in minutes and seconds, such as 1:05"
-  out_of_order      | "this time is earlier than the one before it"
-  bad_speaker       | "expected `controller` or `pilot` after the time"
-  bad_number        | "expected a message number from 0 to 4294967295"
-  no_clearance      | "expected the clearance's text after its number"
-  bad_response      | "expected just WILCO, UNABLE or STANDBY after the number"
-  bad_windows       | "expected two times, as in `windows 1:00 3:00`"
-  empty_window      | "the response window can't be 0:00"
-  short_standby     | "the STANDBY window has to be longer than the response window"
-  misplaced_windows | "`windows` can only be given once, before the first message"
+pub table Problem    | message: LogLine {
+  not_utf8           | "the line isn't UTF-8"
+  bad_time           | "expected a time in minutes and seconds, such as 1:05"
+  out_of_order       | "this time is earlier than the one before it"
+  bad_speaker        | "expected `controller` or `pilot` after the time"
+  bad_number         | "expected a message number from 0 to 4294967295"
+  no_clearance       | "expected the clearance's text after its number"
+  bad_response       | "expected just WILCO, UNABLE or STANDBY after the number"
+  bad_windows        | "expected two times, as in `windows 1:00 3:00`"
+  empty_window       | "the response window can't be 0:00"
+  short_standby      | "the STANDBY window has to be longer than the response window"
+  misplaced_windows  | "`windows` can only be given once, before the first message"
+  bad_aircraft       | "expected a level, a heading from 001 to 360 and a speed, as in `aircraft FL310 090 280`"
+  misplaced_aircraft | "`aircraft` can only be given once, before the first message"
+  unclear_part       | "a part of this clearance looks like a level, a course or a speed, but fits none of their forms"
+  item_set_twice     | "this clearance sets the level, the course or the speed twice"
 }
 
 pub data InvalidLine { line_number: Int, problem: Problem }
@@ -56,7 +66,7 @@ fn with_plain_line_ends(file: [u8]) -> List<u8> {
 }
 
 pub fn parse(file: [u8]) -> Scenario {
-  var windows: Windows? = none, steps = List<Step>(), line_number = 0
+  var windows: Windows? = none, start: Flight? = none, steps = List<Step>(), line_number = 0
   for line in with_plain_line_ends(file.strip_prefix(byte_order_mark) else file).split('\n') {
     line_number += 1
     {
@@ -67,17 +77,20 @@ pub fn parse(file: [u8]) -> Scenario {
       if first.equals_no_case_ascii("windows") {
         if windows is not none or not steps.is_empty() { fail Problem.misplaced_windows }
         windows = parse_windows(words[1..])
+      } else if first.equals_no_case_ascii("aircraft") {
+        if start is not none or not steps.is_empty() { fail Problem.misplaced_aircraft }
+        start = phrases.parse_flight(words[1..]) else fail Problem.bad_aircraft
       } else {
         at = parse_time(first)
         if steps.last() is some(previous) and at < previous.at { fail Problem.out_of_order }
-        steps.push(Step { at, message: parse_message(words[1..]) })
+        steps.push(Step { at, message: parse_message(words[1..], has_aircraft: start is not none) })
       }
     } catch problem {
       fail InvalidLine { line_number, problem }
     }
   }
 
-  Scenario { windows: windows else default_windows, steps }
+  Scenario { windows: windows else default_windows, start, steps }
 }
 
 fn parse_time(word: Str) -> Seconds { clock.parse(word) else fail Problem.bad_time }
@@ -91,21 +104,22 @@ fn parse_windows(words: [Str]) -> Windows {
   Windows { normal, standby }
 }
 
-fn parse_message(words: [Str]) -> Message {
+fn parse_message(words: [Str], has_aircraft: Bool) -> Message {
   speaker = words.first() else fail Problem.bad_speaker
   match speaker.lower_ascii() {
-    "controller" => parse_instruction(words[1..])
+    "controller" => parse_instruction(words[1..], has_aircraft)
     "pilot" => :pilot(parse_reply(words[1..]))
     else => fail Problem.bad_speaker
   }
 }
 
-fn parse_instruction(words: [Str]) -> Message {
+fn parse_instruction(words: [Str], has_aircraft: Bool) -> Message {
   number = leading_number(words) else fail Problem.bad_number
   if words.size == 1 { fail Problem.no_clearance }
   text = words[1..].join(" ")
   if text.equals_no_case_ascii(disregard_word) { return :disregard(number) }
-  :controller(Clearance { number, text })
+  changes = if has_aircraft { phrases.parse_changes(text) } else { Changes {} }
+  :controller(Clearance { number, text, changes })
 }
 
 fn parse_reply(words: [Str]) -> Reply {

@@ -42,6 +42,7 @@ test "a mistake is reported with its line" {
     ("0:10 pilot 1 ROGER", Problem.bad_response),
     ("0:10 pilot 1 WILCO UNABLE", Problem.bad_response),
     ("windows 1:00 3:00", Problem.misplaced_windows),
+    ("aircraft FL310 090 280", Problem.misplaced_aircraft),
   )
   expect parse("0:10 controller 1 CLIMB\n\n{line}\n") fails InvalidLine { line_number: 3, problem }
 }
@@ -123,4 +124,36 @@ test "only the word DISREGARD by itself withdraws" {
   text = each("DISREGARD THE ATIS", "DISREGARD,", "DISREGARDED")
   expect parse("0:00 controller 1 {text}").steps
     == [Step { at: 0, message: :controller(Clearance { number: 1, text }) }]
+}
+
+test "an `aircraft` line gives the start, before or after the windows" {
+  text =
+    each("Aircraft fl080 005 220\nwindows 0:30 1:00", "windows 0:30 1:00\naircraft FL080 005 220")
+  expect parse(text).start == Flight { level: 80, course: :heading(5), speed: 220 }
+}
+
+test "a bad or second `aircraft` line is refused" {
+  rest = each(
+    "",
+    "FL310 090",
+    "FL310 090 280 KT",
+    "310 090 280",
+    "FL31 090 280",
+    "FL310 000 280",
+    "FL310 90 280",
+    "FL310 090 1000",
+  )
+  expect parse("\naircraft {rest}") fails InvalidLine { line_number: 2, problem: :bad_aircraft }
+  expect parse("aircraft FL310 090 280\n".repeat(2)) fails InvalidLine {
+    line_number: 2,
+    problem: :misplaced_aircraft,
+  }
+}
+
+test "a clearance only sets something in a scenario with an `aircraft` line" {
+  line = "0:00 controller 1 Climb to  FL350"
+  climb = Clearance { number: 1, text: "Climb to FL350" }
+  expect parse(line).steps[0].message == :controller(climb)
+  expect parse("aircraft FL310 090 280\n{line}").steps[0].message
+    == :controller(Clearance { ..climb, changes: Changes { level: 350 } })
 }

@@ -1,0 +1,21 @@
+// What the aircraft flies, and what a clearance changes about that.
+
+pub type Level = Int where 0 <= it <= 999
+pub type Heading = Int where 1 <= it <= 360
+pub type Knots = Int where 0 <= it <= 999
+pub type Course = heading(Heading) | direct(waypoint: Text)
+
+pub data Flight { level: Level, course: Course, speed: Knots }
+
+// What a clearance sets. It leaves an item alone if that's none.
+pub data Changes { level: Level? = none, course: Course? = none, speed: Knots? = none }
+
+pub type Item = level | course | speed
+
+pub fn Changes.sets(self, item: Item) -> Bool {
+  match item {
+    :level => @level is not none
+    :course => @course is not none
+    :speed => @speed is not none
+  }
+}

@@ -1,0 +1,82 @@
+// Reads the levels, courses and speeds that a scenario gives. README.md lists their forms.
+import unicode
+import ./flight { Changes, Course, Flight, Heading, Item, Knots, Level }
+import ./scenario { Problem }
+
+// A part with one of these was probably meant to set something, so it has to fit a form.
+const reserved_words: List<Text> = [
+  "CLIMB",
+  "DESCEND",
+  "MAINTAIN",
+  "TURN",
+  "HEADING",
+  "DIRECT",
+  "SPEED",
+]
+
+// Reads the words after `aircraft`, such as FL310 090 280.
+pub fn parse_flight(words: [Str]) -> Flight? {
+  [level, heading, speed] = words else return none
+  Flight {
+    level: try parse_level(level.upper_ascii()),
+    course: try parse_heading(heading),
+    speed: try parse_speed(speed),
+  }
+}
+
+// Returns what a clearance's text sets.
+pub fn parse_changes(text: Str) -> Changes {
+  var changes = Changes {}
+  for part in text.upper_ascii().split(',') {
+    added = parse_part(part) else {
+      if has_reserved_word(part) { fail Problem.unclear_part }
+      continue
+    }
+
+    if Item.all.any(item => added.sets(item) and changes.sets(item)) { fail Problem.item_set_twice }
+    changes = Changes {
+      level: added.level else changes.level,
+      course: added.course else changes.course,
+      speed: added.speed else changes.speed,
+    }
+  }
+
+  changes
+}
+
+// Returns none if the part, which is in capitals, fits no form.
+fn parse_part(part: Str) -> Changes? {
+  match part.words().list() {
+    ["CLIMB" | "DESCEND", "TO", level] | ["MAINTAIN", level] => Changes {
+      level: try parse_level(level),
+    }
+    ["TURN", "LEFT" | "RIGHT", "HEADING", heading] | ["FLY", "HEADING", heading] => Changes {
+      course: try parse_heading(heading),
+    }
+    ["PROCEED", "DIRECT", "TO", waypoint] => Changes { course: try parse_waypoint(waypoint) }
+    ["REDUCE" | "INCREASE", "SPEED", "TO", speed, "KT"] | ["MAINTAIN", speed, "KT"] => Changes {
+      speed: try parse_speed(speed),
+    }
+    else => none
+  }
+}
+
+// Punctuation ends a word too, or CLIMB/MAINTAIN FL350 would be carried out and change nothing.
+fn has_reserved_word(part: Str) -> Bool {
+  words = unicode.split_where(part, c => not (unicode.is_letter(c) or unicode.is_digit(c)))
+  words.any(word => reserved_words.any(reserved => reserved == word))
+}
+
+fn parse_level(word: Str) -> Level? { Level.of(try three_digits(try word.strip_prefix("FL"))) }
+
+fn parse_heading(word: Str) -> Course? { :heading(try Heading.of(try three_digits(word))) }
+
+fn parse_waypoint(word: Str) -> Course? {
+  if word.bytes.all(byte => byte.is_letter() or byte.is_digit()) { :direct(word) } else { none }
+}
+
+fn parse_speed(word: Str) -> Knots? { Knots.of(try three_digits(word)) }
+
+fn three_digits(word: Str) -> Int? {
+  if word.size == 3 { word.parse_digits(10) } else { none }
+}
