@@ -1,19 +1,30 @@
 // The simulated aircraft.
+import ./flight { Flight }
 import ./messages { Clearance, MessageNumber }
 
 pub port Aircraft {
   carry_out(clearance: Clearance)
+
+  // What it's flying now. That's unknown if the scenario has no `aircraft` line.
+  flying() readonly -> Flight?
 }
 
 // It does as it's told, and remembers what it did.
-pub type SimulatedAircraft { carried_out: Set<MessageNumber> = Set() }
+pub type SimulatedAircraft { carried_out: Set<MessageNumber> = Set(), pub readonly flight: Flight? }
 
-pub fn SimulatedAircraft.new() -> SimulatedAircraft { SimulatedAircraft {} }
+pub fn SimulatedAircraft.new(take start: Flight? = none) -> SimulatedAircraft {
+  SimulatedAircraft { flight: start }
+}
 
 pub fn SimulatedAircraft.has_carried_out(self, number: MessageNumber) -> Bool {
   @carried_out.has(number)
 }
 
 pub SimulatedAircraft is Aircraft {
-  fn carry_out(edit self, clearance: Clearance) { @carried_out.add(clearance.number) }
+  fn carry_out(edit self, clearance: Clearance) {
+    @carried_out.add(clearance.number)
+    @flight = @flight.map(earlier => earlier.after(clearance.changes))
+  }
+
+  fn flying(self) -> Flight? { @flight }
 }

@@ -1,6 +1,7 @@
 // What happens in a session, as the transcript is told of it.
 import ./dialogue { Effect }
 import ./encoder { Frame }
+import ./flight { Flight }
 import ./messages { Clearance, MessageNumber, Reply }
 import ./radio { Fault }
 
@@ -16,6 +17,7 @@ pub type Event =
   | disregard_lost(MessageNumber, Fault, closed_dialogue: Bool)
   | timed_out(MessageNumber)
   | carried_out(Clearance)
+  | now_flying(MessageNumber, Flight)
 
 pub port Transcript {
   record(at: Int, event: Event)

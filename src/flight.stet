@@ -19,3 +19,13 @@ pub fn Changes.sets(self, item: Item) -> Bool {
     :speed => @speed is not none
   }
 }
+
+pub fn Changes.is_empty(self) -> Bool { self == Changes {} }
+
+pub fn Flight.after(self, changes: Changes) -> Flight {
+  Flight {
+    level: changes.level else @level,
+    course: changes.course else @course,
+    speed: changes.speed else @speed,
+  }
+}

@@ -36,7 +36,8 @@ fn main() -> u8 {
   }
 
   link = Radio.open()
-  var printer = Printer.new(shows_frames: options.frames), plane = SimulatedAircraft.new()
+  var printer = Printer.new(shows_frames: options.frames)
+  var plane = SimulatedAircraft.new(script.start)
   session = with Transcript = edit printer, Aircraft = edit plane { rehearsal.play(script, link) }
   transcript.print_summary(session, plane)
 

@@ -162,3 +162,55 @@ test "nothing is played if the `aircraft` line or a clearance's part has a mista
       == CommandResult { exit_code: 2, stderr: "datalink: {complaint}\n" }
   })
 }
+
+test "only a clearance that's carried out changes what the aircraft flies" with scenarios {
+  input = lines([
+    "aircraft FL310 090 280",
+    "0:00 controller 1 CLIMB TO FL350",
+    "0:05 controller 1 DESCEND TO FL200",
+    "0:10 controller 2 DESCEND TO FL210, CALL\u{7} ME",
+    "0:20 pilot 1 WILCO",
+    "0:30 controller 3 TURN RIGHT HEADING 120",
+    "1:30 controller 4 PROCEED DIRECT TO DVR",
+    "1:35 controller 4 DISREGARD",
+    "1:40 pilot 4 WILCO",
+    "1:45 controller 1 DISREGARD",
+    "1:50 controller 2 DISREGARD",
+  ])
+  with_tool(() => {
+    expect run_command("-", input: input) == CommandResult {
+      exit_code: 1,
+      stdout: lines([
+        "  0:00  #1   controller  CLIMB TO FL350 (reply before 1:00)",
+        "  0:05  #1   controller  DESCEND TO FL200 (not sent: its number is already used)",
+        "  0:10  #2   controller  DESCEND TO FL210, CALL\u{fffd} ME (not sent: the encoder raised ValueError: a cockpit display can't show U+0007)",
+        "  0:20  #1   pilot       WILCO (accepted)",
+        "  0:20  #1   aircraft    CARRIES OUT CLIMB TO FL350",
+        "  0:20  #1   aircraft    NOW FL350, HEADING 090, 280 KT",
+        "  0:30  #3   controller  TURN RIGHT HEADING 120 (reply before 1:30)",
+        "  1:30  #3   clock       TIMED OUT",
+        "  1:30  #4   controller  PROCEED DIRECT TO DVR (reply before 2:30)",
+        "  1:35  #4   controller  DISREGARD (withdrawn)",
+        "  1:40  #4   pilot       WILCO (ignored: already withdrawn)",
+        "  1:45  #1   controller  DISREGARD (ignored: already accepted)",
+        "  1:50  #2   controller  DISREGARD (ignored: the clearance wasn't sent)",
+        "",
+        "[x] #1   accepted    CLIMB TO FL350",
+        "[ ] #2   not sent    DESCEND TO FL210, CALL\u{fffd} ME",
+        "[ ] #3   timed out   TURN RIGHT HEADING 120",
+        "[ ] #4   withdrawn   PROCEED DIRECT TO DVR",
+        "The aircraft carried out 1 of 4 clearances.",
+        "It ends at FL350, HEADING 090, 280 KT.",
+      ]),
+      stderr: "datalink: messages lost in the encoder: 1\n",
+    }
+  })
+}
+
+test "levels, headings and speeds are shown with three digits" with scenarios {
+  with_tool(() => {
+    expect run_command("-", input: "aircraft FL005 009 080\n") == CommandResult {
+      stdout: "\nThe aircraft carried out 0 of 0 clearances.\nIt ends at FL005, HEADING 009, 080 KT.\n",
+    }
+  })
+}

@@ -255,5 +255,8 @@ fn receive(edit session: Dialogues, link: Radio, now: Seconds, scripted: Reply) 
     answered = session.by_number.get(reply.number) else panic("the reply had a dialogue")
     Aircraft.carry_out(answered.clearance)
     Transcript.record(now, :carried_out(answered.clearance))
+    if not answered.clearance.changes.is_empty() and Aircraft.flying() is some(flight) {
+      Transcript.record(now, :now_flying(reply.number, flight))
+    }
   }
 }

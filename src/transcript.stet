@@ -6,6 +6,7 @@ import ./clock
 import ./dialogue { Effect, Outcome }
 import ./dialogues { Dialogues }
 import ./events { Event, Transcript }
+import ./flight { Flight }
 import ./messages { Clearance, MessageNumber, Reply, disregard_word }
 import ./radio { Fault }
 
@@ -38,6 +39,7 @@ pub fn print_summary(session: Dialogues, plane: SimulatedAircraft) {
 
   total = session.by_number.size.with_noun("clearance", "clearances")
   print("The aircraft carried out {carried_out.with_commas()} of {total}.")
+  if plane.flight is some(flight) { print("It ends at {flight_text(flight)}.") }
 }
 
 // A line may hold text from the scenario or from the encoder.
@@ -66,7 +68,17 @@ fn describe(event: Event) -> Text {
       controller_withdraws(number, "withdrawn, though lost: {fault_text(fault)}")
     :timed_out(number) => columns(number, "clock", "TIMED OUT")
     :carried_out(clearance) => columns(clearance.number, "aircraft", "CARRIES OUT {clearance.text}")
+    :now_flying(number, flight) => columns(number, "aircraft", "NOW {flight_text(flight)}")
   }
+}
+
+fn flight_text(flight: Flight) -> Text {
+  course = match flight.course {
+    :heading(degrees) => "HEADING {degrees.zero_pad(3)}"
+    :direct(waypoint) => "DIRECT {waypoint}"
+  }
+
+  "FL{flight.level.zero_pad(3)}, {course}, {flight.speed.zero_pad(3)} KT"
 }
 
 fn controller_says(clearance: Clearance, note: Str) -> Text {
