@@ -7,7 +7,7 @@ pub type Seconds = u32
 // How long the pilot has to close a dialogue. Both are counted from when the clearance was sent.
 pub data Windows { normal: Seconds, standby: Seconds } where 0 < normal < standby
 
-pub type Outcome = accepted | refused | withdrawn | timed_out | not_sent
+pub type Outcome = accepted | refused | withdrawn | replaced | timed_out | not_sent
 pub type Status = waiting | standing_by | closed(Outcome)
 
 // What a reply or a DISREGARD did to its dialogue.
@@ -126,4 +126,12 @@ pub fn Dialogue.withdraw(edit self, now: Seconds) -> Effect {
   if @status is :closed(outcome) { return :already_closed(outcome) }
   @status = :closed(:withdrawn)
   :withdrawn
+}
+
+// Returns false if the dialogue is no longer open.
+pub fn Dialogue.replace(edit self, now: Seconds) -> Bool {
+  @expire(now)
+  if @status is :closed(_) { return false }
+  @status = :closed(:replaced)
+  true
 }

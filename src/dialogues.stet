@@ -1,5 +1,6 @@
 // All of a session's dialogues, by message number, and the timers that close them.
 import ./dialogue { Dialogue, Effect, Seconds, Status, Windows }
+import ./flight { Changes, Item }
 import ./messages { MessageNumber, Reply }
 
 pub data Timer { deadline: Int, number: MessageNumber }
@@ -12,6 +13,8 @@ pub type Dialogues {
   pub readonly by_number: Map<MessageNumber, Dialogue> = Map(),
   // A timer stays here after its dialogue is closed or extended, and is ignored when it rings.
   timers: Heap<Timer> = Heap(),
+  // The last clearance that was sent for each item. Any earlier one is closed.
+  last_sent: Map<Item, MessageNumber> = Map(),
 }
   claim every number, dialogue in @by_number { dialogue.clearance.number == number }
 
@@ -48,7 +51,23 @@ pub fn Dialogues.add(edit self, dialogue: Dialogue) {
   @by_number[number] = dialogue
   if dialogue.deadline() is some(deadline) {
     @timers.push(Timer { deadline, number }, rings_before)
+    for item in Item.all {
+      if dialogue.clearance.changes.sets(item) { @last_sent[item] = number }
+    }
   }
+}
+
+// Closes each open dialogue that sets any of the same items. Returns their numbers, lowest first.
+pub fn Dialogues.replace(edit self, now: Seconds, changes: Changes) -> List<MessageNumber> {
+  var replaced = List<MessageNumber>()
+  for item, number in @last_sent {
+    if not changes.sets(item) { continue }
+    edit dialogue = @by_number.get(number) else panic("a dialogue is never removed")
+    if dialogue.replace(now) { replaced.push(number) }
+  }
+
+  replaced.sort()
+  replaced
 }
 
 // Returns none if no clearance has had the reply's number.

@@ -40,6 +40,19 @@ test "a reply closes only the dialogue that it names" {
   expect dialogues.is_used(1) and dialogues.is_used(2)
 }
 
+test "each dialogue that shares an item is replaced once, lowest number first" {
+  var dialogues = Dialogues.new()
+  windows = Windows { normal: 60, standby: 180 }
+  both = Clearance { number: 9, text: "", changes: Changes { level: 350, course: :heading(90) } }
+  dialogues.add(Dialogue.sent(both, 0, windows))
+  dialogues.add(
+    Dialogue.sent(Clearance { number: 3, text: "", changes: Changes { speed: 250 } }, 0, windows)
+  )
+  dialogues.add(Dialogue.sent(Clearance { number: 5, text: "" }, 0, windows))
+  expect dialogues.replace(59, Changes { level: 200, course: :direct("DVR"), speed: 250 }) == [3, 9]
+  expect dialogues.expire_all(1000) == [(60, 5)]
+}
+
 test "a reply to an unknown number has no effect" {
   var dialogues = opened([(0, 1)])
   expect dialogues.answer(30, Reply { number: 2, response: :wilco }) is none

@@ -8,6 +8,7 @@ import ./radio { Fault }
 pub type Event =
   | on_air(MessageNumber, Frame)
   | sent(Clearance, deadline: Int)
+  | replaced(MessageNumber, newer: MessageNumber)
   | number_reused(Clearance)
   | clearance_lost(Clearance, Fault)
   | replied(Reply, Effect)

@@ -205,10 +205,12 @@ fn send(
   }
 
   Transcript.record(now, :on_air(clearance.number, frame))
+  replaced = session.replace(now, clearance.changes)
   opened = Dialogue.sent(clearance, now, windows)
   session.add(opened)
   deadline = opened.deadline() else panic("a new dialogue is open")
   Transcript.record(now, :sent(clearance, deadline))
+  for older in replaced { Transcript.record(now, :replaced(older, clearance.number)) }
 }
 
 fn withdraw(edit session: Dialogues, link: Radio, now: Seconds, number: MessageNumber) {

@@ -54,6 +54,7 @@ fn describe(event: Event) -> Text {
     :on_air(number, frame) => columns(number, "radio", codec.hex(frame))
     :sent(clearance, deadline) =>
       controller_says(clearance, "reply before {clock.format(deadline)}")
+    :replaced(older, newer) => columns(older, "controller", "REPLACED BY #{newer}")
     :number_reused(clearance) => controller_says(clearance, "not sent: its number is already used")
     :clearance_lost(clearance, fault) => controller_says(clearance, "not sent: {fault_text(fault)}")
     :replied(reply, effect) => pilot_says(reply, effect_text(effect))
@@ -110,6 +111,7 @@ table outcome_text(outcome: Outcome) -> Str {
   :accepted  => "accepted"
   :refused   => "refused"
   :withdrawn => "withdrawn"
+  :replaced  => "replaced"
   :timed_out => "timed out"
   :not_sent  => "not sent"
 }

@@ -11,3 +11,20 @@ awk 'BEGIN {
 "$PROGRAM" scenario > out
 test "$(tail -n 1 out)" = "The aircraft carried out 10,000 of 40,000 clearances."
 test "$(grep -c 'TIMED OUT' out)" = 20000
+
+# 200,000 messages with an aircraft. Each level clearance replaces the one before, while 50,000 others
+# stay open, so looking through the open dialogues for each would take minutes.
+awk 'BEGIN {
+  print "aircraft FL310 090 280"
+  for (n = 0; n < 50000; n++) print "0:00 controller", n, "SQUAWK 7000"
+  for (n = 50000; n < 150000; n++) printf "0:10 controller %d MAINTAIN FL%03d\n", n, n % 1000
+  for (n = 0; n < 25000; n++) print "0:20 controller", n, "DISREGARD"
+  for (n = 149999; n >= 125000; n--) print "0:30 pilot", n, "WILCO"
+}' > scenario
+
+timeout 60 "$PROGRAM" scenario > out
+test "$(tail -n 2 out)" = "The aircraft carried out 1 of 150,000 clearances.
+It ends at FL999, HEADING 090, 280 KT."
+test "$(grep -c 'REPLACED BY' out)" = 99999
+test "$(grep -c '(withdrawn)' out)" = 25000
+test "$(grep -c 'TIMED OUT' out)" = 25000
