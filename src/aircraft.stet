@@ -22,6 +22,14 @@ pub fn SimulatedAircraft.has_carried_out(self, number: MessageNumber) -> Bool {
 
 pub SimulatedAircraft is Aircraft {
   fn carry_out(edit self, clearance: Clearance) {
+    // Each item that the clearance sets takes its value, and the others keep theirs.
+    claim if old @flight is some(earlier) {
+      @flight is some(later)
+        and later.level == (clearance.changes.level else earlier.level)
+        and later.course == (clearance.changes.course else earlier.course)
+        and later.speed == (clearance.changes.speed else earlier.speed)
+    }
+
     @carried_out.add(clearance.number)
     @flight = @flight.map(earlier => earlier.after(clearance.changes))
   }

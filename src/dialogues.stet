@@ -27,6 +27,19 @@ pub type Dialogues {
   claim every timer in @timers.items() { @by_number.has(timer.number) }
   claim is_heap(@timers.items(), rings_before)
 
+  // An open dialogue is the last sent for each of its items, so no two of them set the same one.
+  claim every number, dialogue in @by_number {
+    every item: Item {
+      if dialogue.status is not :closed(_) and dialogue.clearance.changes.sets(item) {
+        @last_sent.get(item) == number
+      }
+    }
+  }
+
+  claim every item, number in @last_sent {
+    @by_number.get(number) is some(dialogue) and dialogue.clearance.changes.sets(item)
+  }
+
   // A number is never given to another dialogue, and a closed one never changes.
   claim every method {
     every number, earlier in old @by_number {
@@ -44,6 +57,10 @@ pub fn Dialogues.is_used(self, number: MessageNumber) -> Bool { @by_number.has(n
 
 pub fn Dialogues.add(edit self, dialogue: Dialogue) {
   proved require not @is_used(dialogue.clearance.number)
+  proved require dialogue.status is :closed(_) or every _, other in @by_number {
+    other.status is :closed(_) or not other.clearance.changes.overlaps(dialogue.clearance.changes)
+  }
+
   claim @by_number.get(dialogue.clearance.number) == dialogue
   claim @only_changed(dialogue.clearance.number, old @by_number)
 
@@ -59,8 +76,36 @@ pub fn Dialogues.add(edit self, dialogue: Dialogue) {
 
 // Closes each open dialogue that sets any of the same items. Returns their numbers, lowest first.
 pub fn Dialogues.replace(edit self, now: Seconds, changes: Changes) -> List<MessageNumber> {
+  claim every number: MessageNumber {
+    if (old @by_number).get(number) is some(was)
+        and was.status is not :closed(_)
+        and was.clearance.changes.overlaps(changes) {
+      @by_number.get(number)?.status
+          == :closed(if was.is_open_at(now) { :replaced } else { :timed_out })
+        and result.has(number) == was.is_open_at(now)
+    } else {
+      @by_number.get(number) == (old @by_number).get(number) and not result.has(number)
+    }
+  }
+
   var replaced = List<MessageNumber>()
   for item, number in @last_sent {
+    invariant identical(@last_sent, old @last_sent) and identical(@timers, old @timers)
+    invariant every other: MessageNumber {
+      if (old @by_number).get(other) is some(was)
+          and was.status is not :closed(_)
+          and Item.all.any(
+            seen => not _rest.has(seen) and changes.sets(seen) and was.clearance.changes.sets(seen)
+          ) {
+        @by_number.get(other) is some(known)
+          and known.is_same_sending(was)
+          and known.status == :closed(if was.is_open_at(now) { :replaced } else { :timed_out })
+          and replaced.has(other) == was.is_open_at(now)
+      } else {
+        @by_number.get(other) == (old @by_number).get(other) and not replaced.has(other)
+      }
+    }
+
     if not changes.sets(item) { continue }
     edit dialogue = @by_number.get(number) else panic("a dialogue is never removed")
     if dialogue.replace(now) { replaced.push(number) }

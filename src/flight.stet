@@ -20,6 +20,13 @@ pub fn Changes.sets(self, item: Item) -> Bool {
   }
 }
 
+// Both set one of the same items. This is for claims, and shares no code with what they check.
+pub spec fn Changes.overlaps(self, other: Changes) -> Bool {
+  (@level is not none and other.level is not none)
+    or (@course is not none and other.course is not none)
+    or (@speed is not none and other.speed is not none)
+}
+
 pub fn Changes.is_empty(self) -> Bool { self == Changes {} }
 
 pub fn Flight.after(self, changes: Changes) -> Flight {

@@ -4,15 +4,17 @@ import ./events { Event, Transcript }
 import ./messages { Clearance }
 import ./scenario { Message, Step }
 
-// A message as the transcript shows it.
-pub data Entry { at: Int, message: Message, is_lost: Bool }
+// A message as the transcript shows it. A reuse is a clearance whose number was already used.
+pub data Entry { at: Int, message: Message, is_lost: Bool, is_reuse: Bool = false }
 
 spec fn entry_for(at: Int, event: Event) -> Entry? {
   match event {
-    :sent(clearance, _) | :number_reused(clearance) => Entry {
+    :sent(clearance, _) => Entry { at, message: :controller(clearance), is_lost: false }
+    :number_reused(clearance) => Entry {
       at,
       message: :controller(clearance),
       is_lost: false,
+      is_reuse: true,
     }
     :clearance_lost(clearance, _) => Entry { at, message: :controller(clearance), is_lost: true }
     :replied(reply, _) | :unknown_number(reply) => Entry {

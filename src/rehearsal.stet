@@ -25,11 +25,21 @@ pub fn play(script: Scenario, link: Radio) -> Dialogues {
     shown().size <= script.steps.size and follows(shown(), script.steps[..shown().size])
   }
 
+  claim before Aircraft.carry_out(_) { rules.shows_reuse(shown()) }
+
   // Nothing that the pilot has refused is carried out. This reads the script, so no fault of the
   // encoder can excuse it.
   claim before Aircraft.carry_out(clearance) {
     not rules.has_refused(script.steps[..shown().size], clearance.number)
   }
+
+  // Nor is anything that the controller has withdrawn.
+  claim before Aircraft.carry_out(clearance) {
+    not rules.has_withdrawn(script.steps[..shown().size], clearance.number)
+  }
+
+  // An older clearance never overrides a newer one. This says nothing of how they're replaced.
+  claim before Aircraft.carry_out(clearance) { rules.is_newest(clearance, flown(), script.steps) }
 
   // A WILCO that arrives in time does get its clearance carried out.
   claim every clearance: Clearance, sent: Int, wilco: Int {
@@ -45,6 +55,7 @@ pub fn play(script: Scenario, link: Radio) -> Dialogues {
   claim follows(shown(), script.steps)
 
   claim only_radio_loses()
+  claim rules.shows_reuse(shown())
 
   // Every dialogue ends as the rules say, given which of those messages were lost.
   claim keeps_rules(result, shown(), script.windows, Int.max_value())
@@ -59,6 +70,8 @@ pub fn play(script: Scenario, link: Radio) -> Dialogues {
     invariant keeps_rules(session, shown(), script.windows, last_time(shown()))
     invariant aircraft_agrees(session, flown())
     invariant only_radio_loses()
+    invariant rules.shows_reuse(shown())
+    invariant open_are_newest(session, flown(), script.steps)
 
     spec entries = shown()
     spec done = flown()
@@ -66,9 +79,16 @@ pub fn play(script: Scenario, link: Radio) -> Dialogues {
     run_clock(edit session, step.at)
     proof clock_keeps_rules(before_clock, session, entries, script.windows, step.at)
     proof clock_keeps_agreement(before_clock, session, done, step.at)
+    proof clock_keeps_newest(before_clock, session, done, script.steps, step.at)
     proof in_order(entries, script.steps, index)
     proof if step.message is :pilot(reply) {
       wilco_is_accepted(session, entries, script.windows, step.at, reply)
+      message_shows_reuse(
+        session,
+        entries,
+        Entry { at: step.at, message: step.message, is_lost: false },
+        script.windows,
+      )
     }
 
     spec before_message = session
@@ -83,6 +103,9 @@ pub fn play(script: Scenario, link: Radio) -> Dialogues {
     proof message_keeps_agreement(before_message, session, done, entry)
     prove flown() == done + to_fly(before_message, entry)
     proof message_keeps_rules(before_message, session, entries, entry, script.windows)
+    proof message_shows_reuse(before_message, entries, entry, script.windows)
+    proof used_are_earlier(before_message, entries, script, index)
+    proof message_keeps_newest(before_message, session, done, script.steps, index, entry)
   }
 
   spec before_clock = session
@@ -186,9 +209,15 @@ fn send(
   clearance: Clearance,
   windows: Windows,
 ) {
-  claim shown()
-    == [Entry { at: now, message: :controller(clearance), is_lost: Radio.send_clearance failed _ }]
-  claim took_in(old session, session, shown()[0])
+  claim shown() == [
+    Entry {
+      at: now,
+      message: :controller(clearance),
+      is_lost: Radio.send_clearance failed _,
+      is_reuse: (old session).is_used(clearance.number),
+    },
+  ]
+  claim if none_overdue(old session, now) { took_in(old session, session, shown()[0]) }
   claim (old session).is_used(clearance.number)
     or session.by_number.get(clearance.number)?.windows == windows
 
@@ -214,6 +243,10 @@ fn send(
 }
 
 fn withdraw(edit session: Dialogues, link: Radio, now: Seconds, number: MessageNumber) {
+  claim shown()
+    == [Entry { at: now, message: :disregard(number), is_lost: Radio.send_clearance failed _ }]
+  claim if none_overdue(old session, now) { took_in(old session, session, shown()[0]) }
+
   // The controller has withdrawn it, whether or not the pilot hears of it.
   effect = session.withdraw(now, number)
   frame = link.send_clearance(Clearance { number, text: disregard_word }) catch fault {
@@ -231,6 +264,12 @@ fn receive(edit session: Dialogues, link: Radio, now: Seconds, scripted: Reply) 
     scripted.response is :wilco
       and clearance.number == scripted.number
       and (old session).is_open_at(scripted.number, now)
+  }
+
+  claim before Aircraft.carry_out(clearance) {
+    shown() == [Entry { at: now, message: :pilot(scripted), is_lost: false }]
+      and flown().size == 0
+      and (old session).by_number.get(scripted.number)?.clearance == clearance
   }
 
   claim shown()

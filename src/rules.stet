@@ -1,6 +1,6 @@
-// SPEC.md's rules, as what a list of messages makes of one message number. This is only for claims.
-// It keeps no table or timers, and calls none of the code that it judges.
-import ./dialogue { Status, Windows }
+// The rules of SPEC.md and NOTES.md, as what a list of messages makes of one message number. This
+// is only for claims. It keeps no table or timers, and calls none of the code that it judges.
+import ./dialogue { Outcome, Status, Windows }
 import ./history { Entry }
 import ./messages { Clearance, MessageNumber, Reply, Response }
 import ./scenario { Step }
@@ -33,18 +33,46 @@ pub spec fn status_at(
   opaque
 
   sent = try sending(entries, number)
+  :controller(clearance) = sent.message else return none
   if sent.is_lost { return :closed(:not_sent) }
 
   later = after_sending(entries, number)
   due = deadline(sent.at, later, windows, number)
-  closing =
-    later.first_where(entry => is_reply(entry, number, :wilco) or is_reply(entry, number, :unable))
-  if closing is some(reply) and reply.at < due {
-    return if is_reply(reply, number, :wilco) { :closed(:accepted) } else { :closed(:refused) }
+  closing = later.first_where(entry => ending(entry, clearance) is not none)
+  if closing is some(closer) and closer.at < due and ending(closer, clearance) is some(outcome) {
+    return :closed(outcome)
   }
 
   if now >= due { return :closed(:timed_out) }
   if due == sent.at + windows.normal { :waiting } else { :standing_by }
+}
+
+// How a message ends this clearance's dialogue, if that's still open. A DISREGARD counts even if
+// it's lost.
+pub spec fn ending(entry: Entry, clearance: Clearance) -> Outcome? {
+  if is_reply(entry, clearance.number, :wilco) { return :accepted }
+  if is_reply(entry, clearance.number, :unable) { return :refused }
+  if entry.message == :disregard(clearance.number) { return :withdrawn }
+  if replaces(entry, clearance) { :replaced } else { none }
+}
+
+// The entry is a clearance that was sent, and sets any of the same items.
+pub spec fn replaces(entry: Entry, older: Clearance) -> Bool {
+  entry.message is :controller(newer)
+    and not entry.is_lost
+    and not entry.is_reuse
+    and newer.changes.overlaps(older.changes)
+}
+
+// A clearance is shown as a reuse exactly when an earlier one had its number.
+pub spec fn shows_reuse(entries: [Entry]) -> Bool {
+  opaque
+
+  every index in 0..entries.size {
+    entries[index].is_reuse
+      == (entries[index].message is :controller(clearance)
+        and any earlier in 0..index { is_clearance(entries[earlier], clearance.number) })
+  }
 }
 
 pub spec fn is_clearance(entry: Entry, number: MessageNumber) -> Bool {
@@ -79,6 +107,8 @@ pub spec fn is_accepted(
     and (every index in 0..sent { not is_clearance(entries[index], number) })
     and is_reply(entries[wilco], number, :wilco)
     and (every index in sent..wilco { not is_reply(entries[index], number, :unable) })
+    and (every index in sent..wilco { entries[index].message != :disregard(number) })
+    and (every index in sent + 1..wilco { not replaces(entries[index], clearance) })
     and entries[wilco].at < sent_at + if is_extended { windows.standby } else { windows.normal }
 }
 
@@ -87,6 +117,30 @@ pub spec fn has_refused(steps: [Step], number: MessageNumber) -> Bool {
   any unable in 0..steps.size {
     steps[unable].message == :pilot(Reply { number, response: :unable }) and any sent in 0..unable {
       steps[sent].message is :controller(clearance) and clearance.number == number
+    }
+  }
+}
+
+// The script has a DISREGARD for this number, at any time after a clearance that has it.
+pub spec fn has_withdrawn(steps: [Step], number: MessageNumber) -> Bool {
+  any disregard in 0..steps.size {
+    steps[disregard].message == :disregard(number) and any sent in 0..disregard {
+      steps[sent].message is :controller(clearance) and clearance.number == number
+    }
+  }
+}
+
+// Where the script first has a clearance with this number, or its end if it has none.
+pub spec fn place(steps: [Step], number: MessageNumber) -> Int {
+  steps.find_where(step => step.message is :controller(clearance) and clearance.number == number)
+    else steps.size
+}
+
+// Of the clearances in `done`, all that share an item with this one were sent before it.
+pub spec fn is_newest(clearance: Clearance, done: [Clearance], steps: [Step]) -> Bool {
+  every other in done {
+    if other.changes.overlaps(clearance.changes) {
+      place(steps, other.number) < place(steps, clearance.number)
     }
   }
 }

@@ -4,17 +4,16 @@ part of rehearsal
 spec fn last_time(entries: [Entry]) -> Int { entries.last()?.at else 0 }
 
 // What one message does to a dialogue that isn't overdue.
-spec fn next_status(status: Status?, entry: Entry, number: MessageNumber) -> Status? {
-  known = status else {
+spec fn next_status(was: Dialogue?, entry: Entry, number: MessageNumber) -> Status? {
+  known = was else {
     if not rules.is_clearance(entry, number) { return none }
     return if entry.is_lost { :closed(:not_sent) } else { :waiting }
   }
 
-  if known is :closed(_) { return known }
-  if rules.is_reply(entry, number, :wilco) { return :closed(:accepted) }
-  if rules.is_reply(entry, number, :unable) { return :closed(:refused) }
+  if known.status is :closed(_) { return known.status }
+  if rules.ending(entry, known.clearance) is some(outcome) { return :closed(outcome) }
   if rules.is_reply(entry, number, :standby) { return :standing_by }
-  known
+  known.status
 }
 
 // All that has changed is what this message does.
@@ -23,7 +22,7 @@ spec fn took_in(earlier: Dialogues, later: Dialogues, entry: Entry) -> Bool {
 
   every number: MessageNumber {
     was = earlier.by_number.get(number)
-    later.by_number.get(number)?.status == next_status(was?.status, entry, number)
+    later.by_number.get(number)?.status == next_status(was, entry, number)
       and if later.by_number.get(number) is some(known) {
         match was {
           some(same) => known.is_same_sending(same)
@@ -135,4 +134,57 @@ proof fn accepted_are_flown(
   claim every clearance: Clearance, sent: Int, wilco: Int {
     if rules.is_accepted(entries, script.windows, clearance, sent, wilco) { done.has(clearance) }
   }
+}
+
+proof fn message_shows_reuse(session: Dialogues, entries: [Entry], entry: Entry, windows: Windows) {
+  require keeps_rules(session, entries, windows, entry.at), rules.shows_reuse(entries)
+  require entry.is_reuse
+    == (entry.message is :controller(clearance) and session.is_used(clearance.number))
+  claim rules.shows_reuse(entries + [entry])
+}
+
+// Any clearance that could still be carried out is newer than those that it would override.
+spec fn open_are_newest(session: Dialogues, done: [Clearance], steps: [scenario.Step]) -> Bool {
+  every _, known in session.by_number {
+    known.status is :closed(_) or rules.is_newest(known.clearance, done, steps)
+  }
+}
+
+proof fn clock_keeps_newest(
+  earlier: Dialogues,
+  later: Dialogues,
+  done: [Clearance],
+  steps: [scenario.Step],
+  now: Int,
+) {
+  require open_are_newest(earlier, done, steps), only_timed_out(earlier, later, now)
+  claim open_are_newest(later, done, steps)
+}
+
+proof fn used_are_earlier(session: Dialogues, entries: [Entry], script: Scenario, index: Int) {
+  require 0 <= index < script.steps.size, follows(entries, script.steps[..index])
+  require keeps_rules(session, entries, script.windows, script.steps[index].at)
+  claim every number: MessageNumber {
+    session.is_used(number) == (rules.place(script.steps, number) < index)
+  }
+}
+
+// A new dialogue is newer than all that's been done, and an accepted one shares no item with
+// another that's open.
+proof fn message_keeps_newest(
+  earlier: Dialogues,
+  later: Dialogues,
+  done: [Clearance],
+  steps: [scenario.Step],
+  index: Int,
+  entry: Entry,
+) {
+  require every number: MessageNumber {
+    earlier.is_used(number) == (rules.place(steps, number) < index)
+  }
+
+  require aircraft_agrees(earlier, done),
+    open_are_newest(earlier, done, steps),
+    took_in(earlier, later, entry)
+  claim open_are_newest(later, done + to_fly(earlier, entry), steps)
 }
