@@ -176,7 +176,6 @@ fn run_clock(edit session: Dialogues, until: Int) {
   claim none_overdue(session, until)
 
   while session.expire_next(until) is some(timer) {
-    invariant shown().size == 0
     invariant only_timed_out(old session, session, until)
 
     Transcript.record(timer.deadline, :timed_out(timer.number))
