@@ -177,6 +177,8 @@ fn check_against_model(moves: [Move], has_aircraft: Bool) {
 
   expect plane.flight == if has_aircraft { final_flight(moves) } else { none }
   expect Transcript.entries.map(((at, _)) => at).is_sorted()
+  expect Aircraft.carry_out.calls.size
+    == Transcript.entries.count(((_, event)) => event is :carried_out(_))
   expect before Aircraft.carry_out(clearance) {
     Transcript.record(
       event: :replied(Reply { number: clearance.number, response: :wilco }, :accepted)
