@@ -31,7 +31,7 @@ pub SimulatedAircraft is Aircraft {
     }
 
     @carried_out.add(clearance.number)
-    @flight = @flight.map(earlier => earlier.after(clearance.changes))
+    if edit @flight is some(flight) { flight.apply(clearance.changes) }
   }
 
   fn flying(self) -> Flight? { @flight }

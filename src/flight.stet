@@ -29,10 +29,8 @@ pub spec fn Changes.overlaps(self, other: Changes) -> Bool {
 
 pub fn Changes.is_empty(self) -> Bool { self == Changes {} }
 
-pub fn Flight.after(self, changes: Changes) -> Flight {
-  Flight {
-    level: changes.level else @level,
-    course: changes.course else @course,
-    speed: changes.speed else @speed,
-  }
+pub fn Flight.apply(edit self, changes: Changes) {
+  if changes.level is some(level) { @level = level }
+  if changes.course is some(course) { @course = course }
+  if changes.speed is some(speed) { @speed = speed }
 }

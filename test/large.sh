@@ -28,3 +28,13 @@ It ends at FL999, HEADING 090, 280 KT."
 test "$(grep -c 'REPLACED BY' out)" = 99999
 test "$(grep -c '(withdrawn)' out)" = 25000
 test "$(grep -c 'TIMED OUT' out)" = 25000
+
+# A clearance that sets nothing doesn't pay for the waypoint that's being flown, however long it is.
+awk 'BEGIN {
+  for (waypoint = "A"; length(waypoint) < 8000000;) waypoint = waypoint waypoint
+  print "aircraft FL310 090 280\n0:00 controller 0 PROCEED DIRECT TO " waypoint "\n0:00 pilot 0 WILCO"
+  for (n = 1; n < 100000; n++) print "0:00 controller", n, "SQUAWK 7000\n0:00 pilot", n, "WILCO"
+}' > scenario
+
+timeout 60 "$PROGRAM" scenario > out
+grep -qx 'The aircraft carried out 100,000 of 100,000 clearances.' out
