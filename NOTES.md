@@ -1,14 +1,14 @@
 # Notes
 
 ## Open questions
-- **What is a "word" in a part that fits no form?** Here it's a run of letters and digits, so `CLIMB/MAINTAIN FL350` and `SAY SPEED?` are mistakes, while `RETURN` and `SPEEDBIRD` aren't. That also refuses `HIGH-SPEED EXIT`. Splitting only at spaces would let all three through, setting nothing.
+- **Should a RESEND cut a STANDBY short?** The ticket counts a fresh window from the RESEND, and that can end before the deadline that a STANDBY has given. Rule 3 promises the pilot that deadline, so here the later of the two counts. For a clearance sent at 0:00 with a STANDBY at 0:10, a RESEND at 0:50 shows `reply before 3:00` and not 1:50, and one at 2:30 shows 3:30.
 
 ## Rules that must always hold
-1. The aircraft carries out a clearance only after a WILCO for it that arrived while its window was open, and then exactly once. The transcript shows the WILCO first.
-2. Once I've answered UNABLE, that clearance isn't carried out, even if the encoder loses my reply. No closed dialogue ever changes.
-3. My first STANDBY gives me until the longer deadline, counted from when the clearance was sent. It never costs me time, and a second one changes nothing. The controller can still replace or withdraw the clearance.
+1. The aircraft carries out a clearance only after a WILCO for it that arrived while its window was open, and then exactly once, however often it's resent. The transcript shows the WILCO first.
+2. Once I've answered UNABLE, that clearance isn't carried out, even if the encoder loses my reply. No closed dialogue ever changes, so a RESEND never reopens one.
+3. My first STANDBY gives me until the longer deadline, counted from when the clearance was first sent. It never costs me time, and a second one changes nothing, even after a RESEND. The controller can still replace or withdraw the clearance.
 4. A dialogue that isn't accepted, refused, replaced or withdrawn in time times out at its deadline, and not before.
-5. A message number names one clearance for the whole session, and a reply or a DISREGARD affects only the open dialogue that it names.
+5. A message number names one clearance for the whole session, and a reply, a DISREGARD or a RESEND affects only the open dialogue that it names.
 6. An encoder that crashes, hangs or garbles a message costs at most that message. The session goes on with its dialogues intact.
 7. A clearance that's been replaced or withdrawn is never carried out, even if the encoder loses the DISREGARD.
 8. An older clearance never overrides a newer one. Each item that the aircraft flies comes from the last-sent clearance that set it and was carried out, or else from the start.
@@ -16,14 +16,18 @@
 ## Other rules
 - python/datalink_codec.py stands in for the school's library, with a frame layout of its own. Only src/encoder.py calls it.
 - The windows are 1:00, and 3:00 after a STANDBY, unless the scenario sets others.
-- A reply or a DISREGARD at the very second of the deadline is late, and a clearance sent then doesn't replace that dialogue.
+- A reply, a DISREGARD or a RESEND at the very second of the deadline is late, and a clearance sent then doesn't replace that dialogue.
+- A RESEND gives the first window again, counted from the RESEND, and never makes the deadline earlier. There's no limit on how often.
+- A first STANDBY is still taken if RESENDs have already moved the deadline past the longer one. Its line shows that deadline, which it leaves alone.
 - A message that the encoder can't handle is lost, as if the radio had dropped it. But a lost UNABLE or DISREGARD still closes its dialogue. One that had no open dialogue to close is just shown as lost.
-- Nothing unpacks a clearance's frame, or a DISREGARD's. One that's packed wrongly is shown as sent, and the aircraft acts on the scenario's text.
+- Nothing unpacks a clearance's frame, a RESEND's or a DISREGARD's. One that's packed wrongly is shown as sent, and the aircraft acts on the scenario's text.
 - Only clearances have message numbers of their own, from 0 to 4294967295, in any order.
-- A clearance that reuses a number isn't sent. A reply or a DISREGARD for an unknown or closed dialogue is ignored. The transcript shows both, and neither changes the exit code.
+- A clearance that reuses a number isn't sent. A reply, a DISREGARD or a RESEND for an unknown or closed dialogue is ignored. The transcript shows both, and neither changes the exit code.
 - A DISREGARD never uses up a number. It's always packed, as a clearance with that number and the text DISREGARD, even if it's then ignored.
+- A RESEND uses up no number, replaces nothing and isn't in the summary. It's packed as the clearance that it names, and only if that's open, so one that's ignored can't be lost.
 - With an `aircraft` line, sending a clearance replaces every open dialogue that sets any of the same items, lowest number first. All of the older clearance goes, and it stays replaced whatever becomes of the new one. A clearance that isn't sent replaces nothing.
 - With an `aircraft` line, every clearance's parts are checked as the scenario is read, even if it won't be sent. An empty part sets nothing.
+- In a part that fits no form, a word is a run of letters and digits. So `CLIMB/MAINTAIN FL350` and `HIGH-SPEED EXIT` are mistakes, while `RETURN` and `SPEEDBIRD` aren't.
 - A clearance that the encoder loses still uses up its number, so a reply meant for it can't carry out another.
 - Within one second, timeouts come first, by message number, and then messages in the scenario's order. Messages take no time to arrive.
 - After the last message, the clock runs on until every dialogue is closed.
