@@ -4,13 +4,14 @@ import ./messages { Clearance, Response }
 // A time or a length that a scenario gives. A deadline is the sum of two, so it's an Int.
 pub type Seconds = u32
 
-// How long the pilot has to close a dialogue. Both are counted from when the clearance was sent.
+// How long the pilot has to close a dialogue. The normal window is counted from when the clearance
+// was last sent, and a STANDBY's from when it was first sent.
 pub data Windows { normal: Seconds, standby: Seconds } where 0 < normal < standby
 
 pub type Outcome = accepted | refused | withdrawn | replaced | timed_out | not_sent
 pub type Status = waiting | standing_by | closed(Outcome)
 
-// What a reply or a DISREGARD did to its dialogue.
+// What a reply, a DISREGARD or a RESEND did to its dialogue.
 pub type Effect =
   | accepted
   | refused
@@ -22,6 +23,7 @@ pub type Effect =
 pub type Dialogue {
   pub readonly clearance: Clearance,
   pub readonly sent_at: Seconds,
+  pub readonly last_sent_at: Seconds,  // Only a RESEND moves this.
   pub readonly windows: Windows,
   pub readonly status: Status,
 }
@@ -36,34 +38,38 @@ pub type Dialogue {
 pub fn Dialogue.sent(take clearance: Clearance, at: Seconds, windows: Windows) -> Dialogue {
   claim every now: Int { result.is_open_at(now) == (now < at + windows.normal) }
 
-  Dialogue { clearance, sent_at: at, windows, status: :waiting }
+  Dialogue { clearance, sent_at: at, last_sent_at: at, windows, status: :waiting }
 }
 
 // The record of a clearance that never reached the aircraft.
 pub fn Dialogue.not_sent(take clearance: Clearance, at: Seconds, windows: Windows) -> Dialogue {
   claim every now: Int { not result.is_open_at(now) }
 
-  Dialogue { clearance, sent_at: at, windows, status: :closed(:not_sent) }
+  Dialogue { clearance, sent_at: at, last_sent_at: at, windows, status: :closed(:not_sent) }
 }
 
 // Returns the first second at which a reply is late, or none if the dialogue is closed.
 pub fn Dialogue.deadline(self) -> Int? {
+  normal = Int(@last_sent_at) + @windows.normal
   match @status {
-    :waiting => Int(@sent_at) + @windows.normal
-    :standing_by => Int(@sent_at) + @windows.standby
+    :waiting => normal
+    :standing_by => max(normal, Int(@sent_at) + @windows.standby)
     :closed(_) => none
   }
 }
 
 // The spec's "while its window is open", for claims. It shares no code with what they check.
 pub spec fn Dialogue.is_open_at(self, now: Int) -> Bool {
-  (@status is :waiting and now - @sent_at < @windows.normal)
+  (@status is not :closed(_) and now - @last_sent_at < @windows.normal)
     or (@status is :standing_by and now - @sent_at < @windows.standby)
 }
 
 // Two dialogues differ in their status at most.
 pub spec fn Dialogue.is_same_sending(self, other: Dialogue) -> Bool {
-  @clearance == other.clearance and @sent_at == other.sent_at and @windows == other.windows
+  @clearance == other.clearance
+    and @sent_at == other.sent_at
+    and @last_sent_at == other.last_sent_at
+    and @windows == other.windows
 }
 
 // Closes the dialogue if its window has run out.
@@ -97,8 +103,11 @@ pub fn Dialogue.answer(edit self, now: Seconds, response: Response) -> Effect {
     }
   }
 
-  // No run of STANDBYs keeps a clearance alive past the longer window.
-  claim if result is :accepted { now < @sent_at + @windows.standby }
+  // No run of STANDBYs keeps a clearance alive past the longer window. Only a RESEND can.
+  claim @is_same_sending(old self)
+  claim if result is :accepted {
+    now < @sent_at + @windows.standby or now < @last_sent_at + @windows.normal
+  }
 
   // A late reply is turned away here, even if no timer has closed the dialogue yet.
   @expire(now)
@@ -116,9 +125,29 @@ pub fn Dialogue.answer(edit self, now: Seconds, response: Response) -> Effect {
     :standby if @status is :standing_by => :already_extended
     :standby => {
       @status = :standing_by
-      :extended(Int(@sent_at) + @windows.standby)
+      :extended(@deadline() else panic("the dialogue is open"))
     }
   }
+}
+
+// Starts the normal window again. A STANDBY's deadline still counts, if that's later.
+pub fn Dialogue.resend(edit self, now: Seconds) -> Effect {
+  spec is_in_time = (old self).is_open_at(now)
+
+  // It gives a fresh window and no more, and never costs the pilot time.
+  claim if is_in_time and now >= old @last_sent_at {
+    every later: Int {
+      @is_open_at(later) == (later < now + @windows.normal or (old self).is_open_at(later))
+    }
+  }
+
+  // It doesn't give the pilot another STANDBY, or revive a dialogue whose window has run out.
+  claim if is_in_time { @status == old @status } else { @status is :closed(_) }
+
+  @expire(now)
+  if @status is :closed(outcome) { return :already_closed(outcome) }
+  @last_sent_at = now
+  :extended(@deadline() else panic("the dialogue is open"))
 }
 
 pub fn Dialogue.withdraw(edit self, now: Seconds) -> Effect {

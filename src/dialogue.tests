@@ -59,3 +59,36 @@ test "a dialogue can be withdrawn until the second before its deadline, and noth
   expect dialogue.answer(69, each(Response.all)) == :already_closed(:withdrawn)
   expect too_slow.withdraw(70) == :already_closed(:timed_out)
 }
+
+test "each RESEND in time gives a fresh window" {
+  var dialogue = sent_at_10()
+  for at in [69, 128, 187, 246] { expect dialogue.resend(u32(at)) == :extended(at + 60) }
+
+  var too_slow = copy dialogue
+  expect dialogue.answer(305, :wilco) == :accepted
+  expect too_slow.resend(306) == :already_closed(:timed_out)
+}
+
+test "a RESEND doesn't take back the time that a STANDBY gave, or allow a second STANDBY" {
+  var dialogue = sent_at_10()
+  expect dialogue.answer(20, :standby) == :extended(190)
+  expect dialogue.resend(each(20, 129, 130)) == :extended(190)
+  expect dialogue.resend(131) == :extended(191)
+  expect dialogue.answer(140, :standby) == :already_extended
+  expect dialogue.deadline() == 191
+}
+
+test "a STANDBY after a RESEND counts from the first send, and never costs time" {
+  var early = sent_at_10(), late = sent_at_10()
+  _ = early.resend(60)
+  expect early.answer(119, :standby) == :extended(190)
+
+  for at in [60, 110, 160] { _ = late.resend(u32(at)) }
+  expect late.answer(each(160, 190, 219), :standby) == :extended(220)
+}
+
+test "a RESEND's deadline may be past the last time that a scenario can give" {
+  last = u32.max_value()
+  var dialogue = Dialogue.sent(climb, last - 1, Windows { normal: last - 1, standby: last })
+  expect dialogue.resend(last) == :extended(2 * Int(last) - 1)
+}

@@ -139,6 +139,16 @@ pub fn Dialogues.answer(edit self, now: Seconds, reply: Reply) -> Effect? {
 }
 
 // Returns none if no clearance has had this number.
+pub fn Dialogues.resend(edit self, now: Seconds, number: MessageNumber) -> Effect? {
+  claim @only_changed(number, old @by_number)
+
+  edit dialogue = @by_number.get(number) else return none
+  effect = dialogue.resend(now)
+  if effect is :extended(deadline) { @timers.push(Timer { deadline, number }, rings_before) }
+  effect
+}
+
+// Returns none if no clearance has had this number.
 pub fn Dialogues.withdraw(edit self, now: Seconds, number: MessageNumber) -> Effect? {
   claim (result == :withdrawn) == (old self).is_open_at(number, now)
   claim if result == :withdrawn { @by_number.get(number)?.status == :closed(:withdrawn) }
