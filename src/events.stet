@@ -16,6 +16,8 @@ pub type Event =
   | reply_lost(Reply, Fault, closed_dialogue: Bool)
   | disregarded(MessageNumber, Effect?)  // It has no effect if no clearance has the number.
   | disregard_lost(MessageNumber, Fault, closed_dialogue: Bool)
+  | resent(MessageNumber, Effect?)
+  | resend_lost(MessageNumber, Fault)
   | timed_out(MessageNumber)
   | carried_out(Clearance)
   | now_flying(MessageNumber, Flight)

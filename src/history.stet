@@ -25,6 +25,8 @@ spec fn entry_for(at: Int, event: Event) -> Entry? {
     :reply_lost(reply, _, _) => Entry { at, message: :pilot(reply), is_lost: true }
     :disregarded(number, _) => Entry { at, message: :disregard(number), is_lost: false }
     :disregard_lost(number, _, _) => Entry { at, message: :disregard(number), is_lost: true }
+    :resent(number, _) => Entry { at, message: :resend(number), is_lost: false }
+    :resend_lost(number, _) => Entry { at, message: :resend(number), is_lost: true }
     :on_air(_, _) | :replaced(_, _) | :timed_out(_) | :carried_out(_) | :now_flying(_, _) => none
   }
 }

@@ -16,5 +16,8 @@ pub data Clearance { number: MessageNumber, text: Text, changes: Changes = Chang
 // A controller's message of this word alone withdraws the clearance that has its number.
 pub const disregard_word: Str = "DISREGARD"
 
+// One of this word alone sends that clearance again.
+pub const resend_word: Str = "RESEND"
+
 // The number is that of the clearance that it answers.
 pub data Reply { number: MessageNumber, response: Response }

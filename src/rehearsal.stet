@@ -95,6 +95,7 @@ pub fn play(script: Scenario, link: Radio) -> Dialogues {
     match step.message {
       :controller(clearance) => send(edit session, link, step.at, clearance, script.windows)
       :disregard(number) => withdraw(edit session, link, step.at, number)
+      :resend(number) => resend(edit session, link, step.at, number)
       :pilot(reply) => receive(edit session, link, step.at, reply)
     }
 
@@ -255,6 +256,20 @@ fn withdraw(edit session: Dialogues, link: Radio, now: Seconds, number: MessageN
 
   Transcript.record(now, :on_air(number, frame))
   Transcript.record(now, :disregarded(number, effect))
+}
+
+fn resend(edit session: Dialogues, link: Radio, now: Seconds, number: MessageNumber) {
+  // Nothing is packed for a RESEND that's ignored, and one that's lost changes nothing.
+  if session.by_number.get(number) is some(known) and known.status is not :closed(_) {
+    frame = link.send_clearance(known.clearance) catch fault {
+      Transcript.record(now, :resend_lost(number, fault))
+      return
+    }
+
+    Transcript.record(now, :on_air(number, frame))
+  }
+
+  Transcript.record(now, :resent(number, session.resend(now, number)))
 }
 
 fn receive(edit session: Dialogues, link: Radio, now: Seconds, scripted: Reply) {

@@ -90,3 +90,10 @@ test "a lost UNABLE that's late closes nothing" {
   expect session.by_number.get(1)?.status == :closed(:timed_out)
   expect Transcript.story()[2] is (60, :reply_lost(_, :raised(_), false))
 }
+
+test "a lost RESEND leaves its dialogue as it was" {
+  Encoder.pack_clearance.answer_next(:ok([]))
+  for _ in 0..2 { Encoder.pack_clearance.answer_next(:failed(failure)) }
+  _ = rehearse(["0:00 controller 1 CLIMB", "0:50 controller 1 RESEND"])
+  expect Transcript.story()[1..] == [(50, :resend_lost(1, :raised("oops"))), (60, :timed_out(1))]
+}

@@ -2,12 +2,17 @@
 import ./clock
 import ./dialogue { Seconds, Windows }
 import ./flight { Changes, Flight }
-import ./messages { Clearance, MessageNumber, Reply, Response, disregard_word }
+import ./messages { Clearance, MessageNumber, Reply, Response, disregard_word, resend_word }
 import ./phrases
 
 const default_windows = Windows { normal: 60, standby: 180 }
 
-pub type Message = controller(Clearance) | disregard(MessageNumber) | pilot(Reply)
+pub type Message =
+  | controller(Clearance)
+  | disregard(MessageNumber)
+  | resend(MessageNumber)
+  | pilot(Reply)
+
 pub data Step { at: Seconds, message: Message }
 
 pub type Scenario {
@@ -118,6 +123,7 @@ fn parse_instruction(words: [Str], has_aircraft: Bool) -> Message {
   if words.size == 1 { fail Problem.no_clearance }
   text = words[1..].join(" ")
   if text.equals_no_case_ascii(disregard_word) { return :disregard(number) }
+  if text.equals_no_case_ascii(resend_word) { return :resend(number) }
   changes = if has_aircraft { phrases.parse_changes(text) } else { Changes {} }
   :controller(Clearance { number, text, changes })
 }

@@ -157,3 +157,12 @@ test "a clearance only sets something in a scenario with an `aircraft` line" {
   expect parse("aircraft FL310 090 280\n{line}").steps[0].message
     == :controller(Clearance { ..climb, changes: Changes { level: 350 } })
 }
+
+test "only the word RESEND by itself resends" {
+  expect parse("0:00 controller 1  {each("RESEND", "reSend")} ").steps
+    == [Step { at: 0, message: :resend(1) }]
+
+  text = each("RESEND POSITION REPORT", "RESEND,", "RESENDING")
+  expect parse("0:00 controller 1 {text}").steps
+    == [Step { at: 0, message: :controller(Clearance { number: 1, text }) }]
+}

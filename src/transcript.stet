@@ -7,7 +7,7 @@ import ./dialogue { Effect, Outcome }
 import ./dialogues { Dialogues }
 import ./events { Event, Transcript }
 import ./flight { Flight }
-import ./messages { Clearance, MessageNumber, Reply, disregard_word }
+import ./messages { Clearance, MessageNumber, Reply, disregard_word, resend_word }
 import ./radio { Fault }
 
 pub type Printer { shows_frames: Bool, pub readonly lost_messages: Int = 0 }
@@ -16,7 +16,10 @@ pub fn Printer.new(shows_frames: Bool) -> Printer { Printer { shows_frames } }
 
 pub Printer is Transcript {
   fn record(edit self, at: Int, event: Event) {
-    if event is :clearance_lost(_, _) | :reply_lost(_, _, _) | :disregard_lost(_, _, _) {
+    if event is :clearance_lost(_, _)
+        | :reply_lost(_, _, _)
+        | :disregard_lost(_, _, _)
+        | :resend_lost(_, _) {
       @lost_messages += 1
     }
 
@@ -67,6 +70,8 @@ fn describe(event: Event) -> Text {
       controller_withdraws(number, "lost: {fault_text(fault)}")
     :disregard_lost(number, fault, true) =>
       controller_withdraws(number, "withdrawn, though lost: {fault_text(fault)}")
+    :resent(number, effect) => controller_resends(number, effect_text(effect))
+    :resend_lost(number, fault) => controller_resends(number, "lost: {fault_text(fault)}")
     :timed_out(number) => columns(number, "clock", "TIMED OUT")
     :carried_out(clearance) => columns(clearance.number, "aircraft", "CARRIES OUT {clearance.text}")
     :now_flying(number, flight) => columns(number, "aircraft", "NOW {flight_text(flight)}")
@@ -88,6 +93,10 @@ fn controller_says(clearance: Clearance, note: Str) -> Text {
 
 fn controller_withdraws(number: MessageNumber, note: Str) -> Text {
   columns(number, "controller", "{disregard_word} ({note})")
+}
+
+fn controller_resends(number: MessageNumber, note: Str) -> Text {
+  columns(number, "controller", "{resend_word} ({note})")
 }
 
 fn pilot_says(reply: Reply, note: Str) -> Text {
