@@ -15,7 +15,7 @@ const standby_window = 6
 
 type Number = u32 where it <= 2
 type Pause = Int where 0 <= it <= 2
-type Kind = clearance(Parts) | disregard | reply(Response)
+type Kind = clearance(Parts) | disregard | resend | reply(Response)
 type Trouble = fine | fails_once | fails_twice
 
 // The items that a clearance sets. It sets each to a value that tells which move it was.
@@ -72,13 +72,29 @@ fn fate(moves: [Move], number: u32, has_aircraft: Bool) -> (Int, Text)? {
     match move.kind {
       :reply(:wilco) => return (at, "carried out {clearance_text(send, parts)}")
       :reply(:unable) => return (at, "refused")
-      :reply(:standby) => deadline = sent_at + standby_window
+      :reply(:standby) => deadline = max(deadline, sent_at + standby_window)
+      :resend => deadline = max(deadline, at + window)
       :disregard => return (at, "withdrawn")
       :clearance(_) => {}
     }
   }
 
   (deadline, "timed out")
+}
+
+// Whether the dialogue that a move names is still open when the move is made.
+fn finds_open(moves: [Move], index: Int, has_aircraft: Bool) -> Bool {
+  fate(moves[..index], moves[index].number, has_aircraft) is some((at, _))
+    and at > time_of(moves, index)
+}
+
+// Whether a move goes through the encoder.
+fn is_packed(moves: [Move], index: Int, has_aircraft: Bool) -> Bool {
+  match moves[index].kind {
+    :clearance(_) => first_send(moves, moves[index].number) == index
+    :resend => finds_open(moves, index, has_aircraft)
+    :disregard | :reply(_) => true
+  }
 }
 
 // Each item comes from the last-sent clearance that set it and was carried out, or from the start.
@@ -106,6 +122,7 @@ fn script_of(moves: [Move], has_aircraft: Bool) -> Text {
     message = match move.kind {
       :clearance(parts) => "controller {move.number} {clearance_text(index, parts)}"
       :disregard => "controller {move.number} disregard"
+      :resend => "controller {move.number} resend"
       :reply(response) => "pilot {move.number} {response.name}"
     }
 
@@ -116,7 +133,7 @@ fn script_of(moves: [Move], has_aircraft: Bool) -> Text {
 }
 
 // Sets the encoder's answers, so that it fails on each message as often as its move says.
-fn arrange_trouble(moves: [Move]) {
+fn arrange_trouble(moves: [Move], has_aircraft: Bool) {
   for index, move in moves {
     failures = Int(move.trouble)
     if move.kind is :reply(response) {
@@ -124,7 +141,7 @@ fn arrange_trouble(moves: [Move]) {
       if move.trouble is :fails_twice { continue }
       Encoder.pack_reply.answer_next(:ok([]))
       Encoder.unpack_reply.answer_next(:ok(Reply { number: move.number, response }))
-    } else if move.kind is :disregard or first_send(moves, move.number) == index {
+    } else if is_packed(moves, index, has_aircraft) {
       for _ in 0..failures { Encoder.pack_clearance.answer_next(:malformed) }
       if move.trouble is not :fails_twice { Encoder.pack_clearance.answer_next(:ok([])) }
     }
@@ -159,7 +176,7 @@ fn Recording.endings(self, number: u32) -> List<(Int, Text)> {
 with Transcript = Recording {}
 
 fn check_against_model(moves: [Move], has_aircraft: Bool) {
-  arrange_trouble(moves)
+  arrange_trouble(moves, has_aircraft)
   script = scenario.parse(script_of(moves, has_aircraft))
   var plane = SimulatedAircraft.new(script.start)
   with Aircraft = edit plane { _ = rehearsal.play(script, Radio.open()) }
@@ -174,6 +191,12 @@ fn check_against_model(moves: [Move], has_aircraft: Bool) {
     expect Transcript.endings(number) == expected
     expect plane.has_carried_out(number) == expected.any(((_, how)) => how.starts_with("carried"))
   }
+
+  packed = List
+    .filled_by(moves.size, index => index)
+    .filter(index => is_packed(moves, index, has_aircraft))
+  expect Transcript.entries.count(((_, event)) => event is :on_air(_, _))
+    == packed.count(index => moves[index].trouble is not :fails_twice)
 
   expect plane.flight == if has_aircraft { final_flight(moves) } else { none }
   expect Transcript.entries.map(((at, _)) => at).is_sorted()
@@ -197,6 +220,17 @@ test "every three replies to a clearance end as the model says" {
     moves.push(Move { pause: each(1, 2), number: 1, kind, trouble: :fine })
   }
 
+  check_against_model(moves, has_aircraft: false)
+}
+
+test "every four RESENDs and STANDBYs before a WILCO end as the model says" {
+  var moves: List<Move> = [Move { pause: 1, number: 1, kind: :clearance(Parts {}), trouble: :fine }]
+  for _ in 0..4 {
+    kind = each(Kind.resend, Kind.reply(:standby))
+    moves.push(Move { pause: each(1, 2), number: 1, kind, trouble: :fine })
+  }
+
+  moves.push(Move { pause: 2, number: 1, kind: :reply(:wilco), trouble: :fine })
   check_against_model(moves, has_aircraft: false)
 }
 

@@ -24,6 +24,7 @@ SCENARIO = [
     "0:52 controller 5 DISREGARD",
     "0:53 pilot 5 WILCO",
     "0:54 controller 4 DISREGARD",
+    "0:55 controller 3 RESEND",
     "2:00 pilot 1 WILCO",
 ]
 
@@ -53,9 +54,14 @@ class Session(Session):
     def __init__(self):
         _reach("open")
         super().__init__()
+        self._packed = set()
 
     def pack_clearance(self, number, text):
         _reach(f"pack {{number}} {{text}}")
+        # A RESEND looks like its clearance, which an earlier process may have packed.
+        if number in self._packed or _crashes:
+            _reach(f"pack {{number}} RESEND")
+        self._packed.add(number)
         return super().pack_clearance(number, text)
 
     def pack_reply(self, number, response):
@@ -110,7 +116,7 @@ def with_loss_of(index):
         }[number]
         return 1, play(lines)[1].replace(f"{start} ({was})", f"{start} ({note}: the encoder crashed)")
 
-    if speaker == "controller":
+    if speaker == "controller" and words != "RESEND":
         # The library refuses a control character, which loses the clearance another way.
         lines[index] += "\a"
         refusal = "raised ValueError: a cockpit display can't show U+0007"
@@ -120,10 +126,10 @@ def with_loss_of(index):
         # It closes its dialogue all the same, so only its own line differs.
         return 1, play(lines)[1].replace("(refused)", "(refused, though lost: the encoder crashed)")
 
-    # A reply to an unknown number holds the line's place, and changes no dialogue.
-    lines[index] = f"{at} pilot 9 {words}"
-    stray = f"#9   pilot       {words} (ignored: no clearance has this number)"
-    lost = f"#{number}   pilot       {words} (lost: the encoder crashed)"
+    # A reply or a RESEND for an unknown number holds the line's place, and changes no dialogue.
+    lines[index] = f"{at} {speaker} 9 {words}"
+    stray = f"#9   {speaker:10}  {words} (ignored: no clearance has this number)"
+    lost = f"#{number}   {speaker:10}  {words} (lost: the encoder crashed)"
     return 1, play(lines)[1].replace(stray, lost)
 
 
@@ -150,7 +156,10 @@ for index, line in enumerate(SCENARIO):
 # Crashes don't add up: each message gets its own second try.
 check([points_of(line)[-1] for line in SCENARIO], undisturbed)
 
-# If the library can never be opened, every message is lost, and the session still ends.
-code, output = play(SCENARIO, ["open"] * 2 * len(SCENARIO))
-assert code == 1 and output.count("the encoder crashed") == len(SCENARIO), output
+# If the library can never be opened, every message is lost, and the session still ends. The RESEND
+# then has no open dialogue, so it isn't packed.
+packed = len(SCENARIO) - 1
+code, output = play(SCENARIO, ["open"] * 2 * packed)
+assert code == 1 and output.count("the encoder crashed") == packed, output
+assert "RESEND (ignored: the clearance wasn't sent)" in output, output
 assert output.endswith("carried out 0 of 5 clearances.\n"), output

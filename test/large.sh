@@ -38,3 +38,28 @@ awk 'BEGIN {
 
 timeout 60 "$PROGRAM" scenario > out
 grep -qx 'The aircraft carried out 100,000 of 100,000 clearances.' out
+
+# 200,000 messages that keep two dialogues open by resending them, one of them many times a second.
+awk 'BEGIN {
+  print "0:00 controller 1 CLIMB TO FL350\n0:00 controller 2 SQUAWK 7000\n0:00 pilot 2 STANDBY"
+  for (n = 0; n < 199996; n++) {
+    at = int(n / 4)
+    printf "%d:%02d controller %d RESEND\n", at / 60, at % 60, n % 4 ? 1 : 2
+  }
+  print "834:17 pilot 1 WILCO"
+}' > scenario
+
+timeout 60 "$PROGRAM" scenario > out
+test "$(grep -c 'RESEND (reply before' out)" = 199996
+test "$(grep 'TIMED OUT' out)" = "834:18  #2   clock       TIMED OUT"
+test "$(tail -n 1 out)" = "The aircraft carried out 1 of 2 clearances."
+
+# A RESEND that's ignored doesn't pay for its clearance, however long that is.
+awk 'BEGIN {
+  for (text = "A"; length(text) < 8000000;) text = text text
+  print "0:00 controller 1 " text "\n0:00 pilot 1 UNABLE"
+  for (n = 2; n < 200000; n++) print "0:00 controller 1 RESEND"
+}' > scenario
+
+timeout 60 "$PROGRAM" scenario > out
+test "$(grep -c 'RESEND (ignored: already refused)' out)" = 199998
