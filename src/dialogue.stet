@@ -96,6 +96,8 @@ pub fn Dialogue.answer(edit self, now: Seconds, response: Response) -> Effect {
     old @status is :closed(_) or @status == :closed(:timed_out)
   }
 
+  claim @is_same_sending(old self)
+
   // A STANDBY never costs the pilot time.
   claim if response is :standby {
     every later: Int {
@@ -104,7 +106,6 @@ pub fn Dialogue.answer(edit self, now: Seconds, response: Response) -> Effect {
   }
 
   // No run of STANDBYs keeps a clearance alive past the longer window. Only a RESEND can.
-  claim @is_same_sending(old self)
   claim if result is :accepted {
     now < @sent_at + @windows.standby or now < @last_sent_at + @windows.normal
   }

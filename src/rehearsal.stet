@@ -147,6 +147,10 @@ spec fn keeps_rules_for(
     and sent.at == known.sent_at
     and known.windows == windows
     and rules.status_at(entries, windows, number, now) == known.status
+    and known.last_sent_at <= now
+    and if known.deadline() is some(due) {
+      due == rules.deadline(sent.at, rules.after_sending(entries, number), windows, number)
+    }
 }
 
 // The aircraft has carried out the accepted clearances, and no others.
@@ -259,6 +263,26 @@ fn withdraw(edit session: Dialogues, link: Radio, now: Seconds, number: MessageN
 }
 
 fn resend(edit session: Dialogues, link: Radio, now: Seconds, number: MessageNumber) {
+  claim shown()
+    == [Entry { at: now, message: :resend(number), is_lost: Radio.send_clearance failed _ }]
+  claim if none_overdue(old session, now) { took_in(old session, session, shown()[0]) }
+
+  // It changes no dialogue but the one that it names, and none at all if that's closed.
+  claim every other: MessageNumber {
+    was = (old session).by_number.get(other)
+    session.by_number.get(other) == was
+      or (other == number and was?.status is some(:waiting | :standing_by))
+  }
+
+  // The radio is given the clearance of an open dialogue, and nothing else.
+  claim before Radio.send_clearance(_, clearance) {
+    (old session).by_number.get(number) is some(known)
+      and known.status is not :closed(_)
+      and known.clearance == clearance
+  }
+
+  claim if (old session).is_open_at(number, now) { Radio.send_clearance called }
+
   // Nothing is packed for a RESEND that's ignored, and one that's lost changes nothing.
   if session.by_number.get(number) is some(known) and known.status is not :closed(_) {
     frame = link.send_clearance(known.clearance) catch fault {

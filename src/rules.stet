@@ -16,11 +16,13 @@ pub spec fn after_sending(entries: [Entry], number: MessageNumber) -> [Entry] {
   entries[position + 1..]
 }
 
-// The first second at which a reply is late. Only a STANDBY in the first window moves it.
+// The first second at which a reply is late. Only a STANDBY or a RESEND that's in time moves it.
 pub spec fn deadline(sent_at: Int, later: [Entry], windows: Windows, number: MessageNumber) -> Int {
-  is_extended =
-    later.any(entry => is_reply(entry, number, :standby) and entry.at < sent_at + windows.normal)
-  sent_at + if is_extended { windows.standby } else { windows.normal }
+  last = later.last() else return sent_at + windows.normal
+  due = deadline(sent_at, later[..later.size - 1], windows, number)
+  if last.at >= due { return due }
+  if is_reply(last, number, :standby) { return max(due, sent_at + windows.standby) }
+  if is_resend(last, number) { max(due, last.at + windows.normal) } else { due }
 }
 
 // Where the dialogue stands at `now`, or none if no clearance has had its number.
@@ -44,7 +46,7 @@ pub spec fn status_at(
   }
 
   if now >= due { return :closed(:timed_out) }
-  if due == sent.at + windows.normal { :waiting } else { :standing_by }
+  if later.any(entry => is_reply(entry, number, :standby)) { :standing_by } else { :waiting }
 }
 
 // How a message ends this clearance's dialogue, if that's still open. A DISREGARD counts even if
@@ -84,6 +86,40 @@ pub spec fn is_reply(entry: Entry, number: MessageNumber, response: Response) ->
   entry.message == :pilot(Reply { number, response }) and (response is :unable or not entry.is_lost)
 }
 
+// A RESEND that was lost counts for nothing.
+pub spec fn is_resend(entry: Entry, number: MessageNumber) -> Bool {
+  entry.message == :resend(number) and not entry.is_lost
+}
+
+// `now` is in the clearance's first window, or in one that a STANDBY or a RESEND in `later` asks
+// for.
+pub spec fn is_in_a_window(
+  sent_at: Int,
+  later: [Entry],
+  windows: Windows,
+  number: MessageNumber,
+  now: Int,
+) -> Bool {
+  now < sent_at + windows.normal or any entry in later {
+    (is_reply(entry, number, :standby) and now < sent_at + windows.standby)
+      or (is_resend(entry, number) and now < entry.at + windows.normal)
+  }
+}
+
+// Each message in `later` came within a window that was open before it, so there's been no gap.
+pub spec fn never_lapses(
+  sent_at: Int,
+  later: [Entry],
+  windows: Windows,
+  number: MessageNumber,
+) -> Bool {
+  opaque
+
+  every index in 0..later.size {
+    is_in_a_window(sent_at, later[..index], windows, number, later[index].at)
+  }
+}
+
 // The pilot accepts `clearance`, which is at position `sent`, by a WILCO at position `wilco`. This
 // is worded apart from `status_at`, so that a slip in either one fails the proof.
 pub spec fn is_accepted(
@@ -97,11 +133,6 @@ pub spec fn is_accepted(
 
   if not (0 <= sent < wilco < entries.size) { return false }
   number = clearance.number
-  sent_at = entries[sent].at
-  is_extended = any index in sent..wilco {
-    is_reply(entries[index], number, :standby) and entries[index].at < sent_at + windows.normal
-  }
-
   entries[sent].message == :controller(clearance)
     and not entries[sent].is_lost
     and (every index in 0..sent { not is_clearance(entries[index], number) })
@@ -109,7 +140,7 @@ pub spec fn is_accepted(
     and (every index in sent..wilco { not is_reply(entries[index], number, :unable) })
     and (every index in sent..wilco { entries[index].message != :disregard(number) })
     and (every index in sent + 1..wilco { not replaces(entries[index], clearance) })
-    and entries[wilco].at < sent_at + if is_extended { windows.standby } else { windows.normal }
+    and never_lapses(entries[sent].at, entries[sent + 1..wilco + 1], windows, number)
 }
 
 // The script has an UNABLE for this number, at any time after a clearance that has it.

@@ -16,6 +16,12 @@ spec fn next_status(was: Dialogue?, entry: Entry, number: MessageNumber) -> Stat
   known.status
 }
 
+// When a dialogue that isn't overdue was last sent, after one more message.
+spec fn next_sending(was: Dialogue, entry: Entry) -> Int {
+  is_resent = was.status is not :closed(_) and rules.is_resend(entry, was.clearance.number)
+  if is_resent { entry.at } else { was.last_sent_at }
+}
+
 // All that has changed is what this message does.
 spec fn took_in(earlier: Dialogues, later: Dialogues, entry: Entry) -> Bool {
   opaque
@@ -25,8 +31,13 @@ spec fn took_in(earlier: Dialogues, later: Dialogues, entry: Entry) -> Bool {
     later.by_number.get(number)?.status == next_status(was, entry, number)
       and if later.by_number.get(number) is some(known) {
         match was {
-          some(same) => known.is_same_sending(same)
-          none => entry.message == :controller(known.clearance) and entry.at == known.sent_at
+          some(same) => known.clearance == same.clearance
+            and known.sent_at == same.sent_at
+            and known.windows == same.windows
+            and known.last_sent_at == next_sending(same, entry)
+          none => entry.message == :controller(known.clearance)
+            and entry.at == known.sent_at
+            and entry.at == known.last_sent_at
         }
       }
   }
@@ -66,6 +77,94 @@ proof fn message_keeps_rules(
 proof fn in_order(entries: [Entry], steps: [scenario.Step], index: Int) {
   require 0 <= index < steps.size, scenario.is_in_order(steps), follows(entries, steps[..index])
   claim every other in entries { other.at <= steps[index].at }
+  claim is_in_time_order(entries)
+}
+
+spec fn is_in_time_order(entries: [Entry]) -> Bool {
+  every later in 0..entries.size {
+    every earlier in 0..later { entries[earlier].at <= entries[later].at }
+  }
+}
+
+// One more message leaves no gap if it's in a window.
+proof fn lapses_at_last(sent_at: Int, later: [Entry], windows: Windows, number: MessageNumber) {
+  spec last = later.size - 1
+
+  require later.size > 0
+
+  claim rules.never_lapses(sent_at, later, windows, number)
+    == (rules.never_lapses(sent_at, later[..last], windows, number)
+      and rules.is_in_a_window(sent_at, later[..last], windows, number, later[last].at))
+
+  prove every index in 0..last { later[..last][..index] == later[..index] }
+}
+
+// With no gap, every STANDBY and RESEND was in time, so the deadline ends the latest window.
+proof fn deadline_ends_windows(
+  sent_at: Int,
+  later: [Entry],
+  windows: Windows,
+  number: MessageNumber,
+  now: Int,
+) {
+  require rules.never_lapses(sent_at, later, windows, number)
+  claim (now < rules.deadline(sent_at, later, windows, number))
+    == rules.is_in_a_window(sent_at, later, windows, number, now)
+
+  if later.last() is some(last) {
+    lapses_at_last(sent_at, later, windows, number)
+    deadline_ends_windows(sent_at, later[..later.size - 1], windows, number, last.at)
+    deadline_ends_windows(sent_at, later[..later.size - 1], windows, number, now)
+  }
+}
+
+// After a gap, every message is late, so the deadline stays behind them.
+proof fn in_time_never_lapses(
+  sent_at: Int,
+  later: [Entry],
+  windows: Windows,
+  number: MessageNumber,
+) {
+  require is_in_time_order(later)
+  require if later.last() is some(last) {
+    last.at < rules.deadline(sent_at, later, windows, number)
+  }
+
+  claim rules.never_lapses(sent_at, later, windows, number)
+
+  if later.last() is some(last) {
+    in_time_never_lapses(sent_at, later[..later.size - 1], windows, number)
+    deadline_ends_windows(sent_at, later[..later.size - 1], windows, number, last.at)
+    lapses_at_last(sent_at, later, windows, number)
+  }
+}
+
+// The messages before a gap are in time, whatever follows them.
+proof fn unlapsed_are_in_time(
+  sent_at: Int,
+  later: [Entry],
+  windows: Windows,
+  number: MessageNumber,
+  count: Int,
+) {
+  require 0 <= count <= later.size, rules.never_lapses(sent_at, later[..count], windows, number)
+  claim every index in 0..count {
+    later[index].at < rules.deadline(sent_at, later, windows, number)
+  }
+
+  decreases later.size
+
+  if later.last() is some(last) {
+    spec rest = later[..later.size - 1]
+    if count < later.size {
+      prove rest[..count] == later[..count]
+      unlapsed_are_in_time(sent_at, rest, windows, number, count)
+    } else {
+      lapses_at_last(sent_at, later, windows, number)
+      deadline_ends_windows(sent_at, rest, windows, number, last.at)
+      unlapsed_are_in_time(sent_at, rest, windows, number, count - 1)
+    }
+  }
 }
 
 // The rules' two wordings agree in one direction here, and in the other in `accepted_are_flown`.
@@ -77,6 +176,7 @@ proof fn wilco_is_accepted(
   reply: Reply,
 ) {
   require keeps_rules(session, entries, windows, now), every other in entries { other.at <= now }
+  require is_in_time_order(entries)
   claim if reply.response is :wilco
       and session.by_number.get(reply.number) is some(known)
       and known.is_open_at(now) {
@@ -89,6 +189,19 @@ proof fn wilco_is_accepted(
         entries.size,
       )
     }
+  }
+
+  if reply.response is :wilco
+      and session.by_number.get(reply.number) is some(known)
+      and known.is_open_at(now)
+      and entries.find_where(entry => rules.is_clearance(entry, reply.number)) is some(sent) {
+    spec wilco = Entry { at: now, message: :pilot(reply), is_lost: false }
+    spec later = entries[sent + 1..]
+    prove now < rules.deadline(entries[sent].at, later, windows, reply.number)
+    prove (later + [wilco])[..later.size] == later
+    in_time_never_lapses(entries[sent].at, later + [wilco], windows, reply.number)
+    prove (entries + [wilco])[sent + 1..entries.size + 1] == later + [wilco]
+    prove rules.is_accepted(entries + [wilco], windows, known.clearance, sent, entries.size)
   }
 }
 
@@ -133,6 +246,12 @@ proof fn accepted_are_flown(
 
   claim every clearance: Clearance, sent: Int, wilco: Int {
     if rules.is_accepted(entries, script.windows, clearance, sent, wilco) { done.has(clearance) }
+  } by {
+    spec later = entries[sent + 1..]
+    prove later[..wilco - sent] == entries[sent + 1..wilco + 1]
+    unlapsed_are_in_time(entries[sent].at, later, script.windows, clearance.number, wilco - sent)
+    prove rules.after_sending(entries, clearance.number) == later
+    prove rules.status_at(entries, script.windows, clearance.number, end) == :closed(:accepted)
   }
 }
 
