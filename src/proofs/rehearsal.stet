@@ -86,19 +86,6 @@ spec fn is_in_time_order(entries: [Entry]) -> Bool {
   }
 }
 
-// One more message leaves no gap if it's in a window.
-proof fn lapses_at_last(sent_at: Int, later: [Entry], windows: Windows, number: MessageNumber) {
-  spec last = later.size - 1
-
-  require later.size > 0
-
-  claim rules.never_lapses(sent_at, later, windows, number)
-    == (rules.never_lapses(sent_at, later[..last], windows, number)
-      and rules.is_in_a_window(sent_at, later[..last], windows, number, later[last].at))
-
-  prove every index in 0..last { later[..last][..index] == later[..index] }
-}
-
 // With no gap, every STANDBY and RESEND was in time, so the deadline ends the latest window.
 proof fn deadline_ends_windows(
   sent_at: Int,
@@ -112,7 +99,6 @@ proof fn deadline_ends_windows(
     == rules.is_in_a_window(sent_at, later, windows, number, now)
 
   if later.last() is some(last) {
-    lapses_at_last(sent_at, later, windows, number)
     deadline_ends_windows(sent_at, later[..later.size - 1], windows, number, last.at)
     deadline_ends_windows(sent_at, later[..later.size - 1], windows, number, now)
   }
@@ -134,8 +120,6 @@ proof fn in_time_never_lapses(
 
   if later.last() is some(last) {
     in_time_never_lapses(sent_at, later[..later.size - 1], windows, number)
-    deadline_ends_windows(sent_at, later[..later.size - 1], windows, number, last.at)
-    lapses_at_last(sent_at, later, windows, number)
   }
 }
 
@@ -157,10 +141,8 @@ proof fn unlapsed_are_in_time(
   if later.last() is some(last) {
     spec rest = later[..later.size - 1]
     if count < later.size {
-      prove rest[..count] == later[..count]
       unlapsed_are_in_time(sent_at, rest, windows, number, count)
     } else {
-      lapses_at_last(sent_at, later, windows, number)
       deadline_ends_windows(sent_at, rest, windows, number, last.at)
       unlapsed_are_in_time(sent_at, rest, windows, number, count - 1)
     }
@@ -248,9 +230,7 @@ proof fn accepted_are_flown(
     if rules.is_accepted(entries, script.windows, clearance, sent, wilco) { done.has(clearance) }
   } by {
     spec later = entries[sent + 1..]
-    prove later[..wilco - sent] == entries[sent + 1..wilco + 1]
     unlapsed_are_in_time(entries[sent].at, later, script.windows, clearance.number, wilco - sent)
-    prove rules.after_sending(entries, clearance.number) == later
     prove rules.status_at(entries, script.windows, clearance.number, end) == :closed(:accepted)
   }
 }
