@@ -34,6 +34,14 @@ Each message has a time in minutes and seconds, a speaker and a message number. 
 ### Withdrawing
 `0:40 controller 1 DISREGARD`, with that word alone, isn't a clearance. It closes dialogue 1 as withdrawn, and is ignored if that's unknown or closed.
 
+### Resending
+`0:50 controller 1 RESEND`, with that word alone, isn't a clearance either. It sends the clearance of open dialogue 1 again, and gives the pilot a fresh response window:
+
+      0:50  #1   controller  RESEND (reply before 1:50)
+
+- It's still the same dialogue, and can be resent any number of times. A RESEND is ignored if the dialogue is unknown or closed.
+- A STANDBY's longer window still counts from the first send. With both a STANDBY and a RESEND, the later deadline counts, so neither costs the pilot time.
+
 ### The aircraft
 A line such as `aircraft FL310 090 280` gives the starting level, heading and speed. It's optional, and comes at most once, before the first message. The rest of this section only applies to scenarios that have it.
 
@@ -73,23 +81,24 @@ prints:
     It ends at FL200, HEADING 090, 280 KT.
 
 ## The encoder
-Every message goes through python/datalink_codec.py, which runs in a process of its own. If that crashes, raises an error, garbles a reply or takes over 5 seconds, the library is loaded afresh and the message is tried once more. If that fails too, the transcript shows the message as lost or not sent, and the session goes on. A lost UNABLE or DISREGARD still closes its dialogue. The details of a crash go to standard error.
+Every message goes through python/datalink_codec.py, which runs in a process of its own. If that crashes, raises an error, garbles a reply or takes over 5 seconds, the library is loaded afresh and the message is tried once more. If that fails too, the transcript shows the message as lost or not sent, and the session goes on. A lost UNABLE or DISREGARD still closes its dialogue, and a lost RESEND leaves its dialogue as it was. The details of a crash go to standard error.
 
 The exit code is 0 for a whole session, 1 if the encoder lost a message, and 2 if the scenario can't be read or has a mistake, in which case nothing is played. It's also 2 if the library can't be loaded at the start, and 101 if the transcript can't be written.
 
 ## What's proved, and what isn't
-Here a message *arrives* unless the transcript shows it as lost in the encoder, and an UNABLE or a DISREGARD counts even then. A clearance is *sent* if it arrives and is the first with its number. A message is *in time* if it arrives after its clearance and within the first window, or within the longer one if a STANDBY arrived in the first. src/rules.stet has the exact rules.
+Here a message *arrives* unless the transcript shows it as lost in the encoder, and an UNABLE or a DISREGARD counts even then. A clearance is *sent* if it arrives and is the first with its number. A message is *in time* if it arrives after its clearance and within the first window, or within the window of an earlier STANDBY or RESEND for it that was itself in time. src/rules.stet has the exact rules.
 
 **Proved,** for any scenario once it's been read, and whatever the encoder answers:
 - A scenario's messages are in order of time. The transcript is given each of them once, in that order and at its time, and one is only lost if the radio has failed.
-- The aircraft carries out a clearance only on a WILCO that's in time, with no UNABLE or DISREGARD for it between the two, and no clearance sent between them that sets any of the same items. The transcript is given that WILCO first. It's the first clearance that had that number, and it's never carried out twice.
+- The aircraft carries out a clearance only on a WILCO that's in time, with no UNABLE or DISREGARD for it between the two, and no clearance sent between them that sets any of the same items. The transcript is given that WILCO first. It's the first clearance that had that number, and it's never carried out twice, however often it's resent.
 - Every such WILCO does get its clearance carried out.
 - Once the scenario has answered a clearance with UNABLE, or withdrawn it with DISREGARD, the aircraft doesn't carry it out.
 - An older clearance never overrides a newer one: those that set the same item are only carried out in the order that they were sent. Carrying one out gives each item that it sets its value, and leaves the others alone.
 - No two open dialogues set the same item.
 - Every dialogue ends as the rules say: accepted, refused, withdrawn or replaced by the first WILCO, UNABLE, DISREGARD or replacing clearance, if that's in time, not sent if its clearance was lost, and otherwise timed out. The aircraft has carried out the accepted clearances, and no others.
 - A STANDBY never costs time, and a second one changes nothing.
-- A closed dialogue never changes, a message number never gets a second clearance, and a reply or a DISREGARD changes no dialogue but its own.
+- A RESEND in time gives a fresh window, and never costs time. The radio is given that dialogue's clearance, and nothing for a RESEND that's ignored.
+- A closed dialogue never changes, so a RESEND never reopens one. A message number never gets a second clearance, and a reply, a DISREGARD or a RESEND changes no dialogue but its own.
 - The clock times a dialogue out at its deadline and no other second, and leaves none open past it.
 
 The proofs stop at what the transcript and the aircraft are told. What they promise will happen is for a session that reaches its end, and it isn't proved that every session does. They would also hold of a radio that lost every message.
@@ -97,7 +106,7 @@ The proofs stop at what the transcript and the aircraft are told. What they prom
 **Checked on every call:** a decoded reply has the message number and the response that the pilot sent. Nothing unpacks a clearance's frame, so a wrong one would go unnoticed.
 
 **Only tested:**
-- Reading scenarios, including what each clearance's parts set, the Python library, the exit code, and the transcript's wording, notes and marks.
+- Reading scenarios, including what each clearance's parts set, the Python library, the exit code, and the transcript's wording, notes and marks, including the deadlines that it shows.
 - The REPLACED BY lines and their order. That the aircraft starts from the `aircraft` line, and that the NOW lines and the last line show what it flies.
 - That each timeout is shown once, and in order among the messages. Generated sessions are compared with a separate model.
 - That a message is lost only if both tries fail.
