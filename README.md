@@ -86,28 +86,34 @@ Every message goes through python/datalink_codec.py, which runs in a process of 
 The exit code is 0 for a whole session, 1 if the encoder lost a message, and 2 if the scenario can't be read or has a mistake, in which case nothing is played. It's also 2 if the library can't be loaded at the start, and 101 if the transcript can't be written.
 
 ## What's proved, and what isn't
-Here a message *arrives* unless the transcript shows it as lost in the encoder, and an UNABLE or a DISREGARD counts even then. A clearance is *sent* if it arrives and is the first with its number. A message is *in time* if it arrives after its clearance and within the first window, or within the window of an earlier STANDBY or RESEND for it that was itself in time. src/rules.stet has the exact rules.
+These words have a narrow meaning here, and src/rules.stet has the exact rules.
+- A message is *lost* if the transcript says that the encoder failed on it. A lost UNABLE or DISREGARD still counts, and a lost WILCO, STANDBY or RESEND doesn't.
+- A clearance is *sent* if it's the first with its number and isn't lost.
+- A message is *in time* if it comes after its clearance is sent and before the deadline. Only a STANDBY or a RESEND that's itself in time moves the deadline.
+- Two clearances *clash* if both set the level, both set the course or both set the speed. That takes an `aircraft` line, and parts in the forms above. Otherwise nothing stops an older clearance from being carried out after a newer one.
 
 **Proved,** for any scenario once it's been read, and whatever the encoder answers:
-- A scenario's messages are in order of time. The transcript is given each of them once, in that order and at its time, and one is only lost if the radio has failed.
-- The aircraft carries out a clearance only on a WILCO that's in time, with no UNABLE or DISREGARD for it between the two, and no clearance sent between them that sets any of the same items. The transcript is given that WILCO first. It's the first clearance that had that number, and it's never carried out twice, however often it's resent.
-- Every such WILCO does get its clearance carried out.
+- The aircraft carries out a clearance if, and only if, it was sent and gets a WILCO in time, before it's refused, withdrawn or replaced. The transcript is given that WILCO first.
+- A clearance is never carried out twice, however often it's resent.
 - Once the scenario has answered a clearance with UNABLE, or withdrawn it with DISREGARD, the aircraft doesn't carry it out.
-- An older clearance never overrides a newer one: those that set the same item are only carried out in the order that they were sent. Carrying one out gives each item that it sets its value, and leaves the others alone.
-- No two open dialogues set the same item.
-- Every dialogue ends as the rules say: accepted, refused, withdrawn or replaced by the first WILCO, UNABLE, DISREGARD or replacing clearance, if that's in time, not sent if its clearance was lost, and otherwise timed out. The aircraft has carried out the accepted clearances, and no others.
-- A STANDBY never costs time, and a second one changes nothing.
+- Sending a clearance replaces every open one that it clashes with. Clearances that clash are only carried out in the order that they were sent.
+- Carrying out a clearance changes the level, course or speed that it sets, and leaves the rest alone.
+- A dialogue ends as accepted, refused, withdrawn or replaced, by whichever comes first in time. Otherwise it times out, exactly at its deadline. If its clearance was lost, it ends as not sent.
+- A STANDBY in time gives the longer window, counted from the first send, and never costs time. A second one changes nothing.
 - A RESEND in time gives a fresh window, and never costs time. The radio is given that dialogue's clearance, and nothing for a RESEND that's ignored.
-- A closed dialogue never changes, so a RESEND never reopens one. A message number never gets a second clearance, and a reply, a DISREGARD or a RESEND changes no dialogue but its own.
-- The clock times a dialogue out at its deadline and no other second, and leaves none open past it.
+- A closed dialogue never changes, so a RESEND never reopens one.
+- A message number keeps its first clearance. A reply, a DISREGARD or a RESEND changes no dialogue but its own.
+- The transcript is given each of the scenario's messages once, in order of time. One is only lost if the radio has failed.
 
-The proofs stop at what the transcript and the aircraft are told. What they promise will happen is for a session that reaches its end, and it isn't proved that every session does. They would also hold of a radio that lost every message.
+The proofs cover the dialogues, what the aircraft is told to do, and which messages the transcript is given. They don't cover what's printed. It isn't proved that a session reaches its end, or that the radio ever gets a message through.
 
 **Checked on every call:** a decoded reply has the message number and the response that the pilot sent. Nothing unpacks a clearance's frame, so a wrong one would go unnoticed.
 
 **Only tested:**
-- Reading scenarios, including what each clearance's parts set, the Python library, the exit code, and the transcript's wording, notes and marks, including the deadlines that it shows.
-- The REPLACED BY lines and their order. That the aircraft starts from the `aircraft` line, and that the NOW lines and the last line show what it flies.
+- Reading scenarios, including what each clearance's parts set, and that the aircraft starts from the `aircraft` line.
+- All that's printed: the notes and their deadlines, the CARRIES OUT, REPLACED BY and NOW lines, and the summary with its marks.
+- The exit code.
+- The Python library, and that it's given the right number and text to pack.
 - That each timeout is shown once, and in order among the messages. Generated sessions are compared with a separate model.
 - That a message is lost only if both tries fail.
 - That a session goes on after the encoder crashes or hangs. A script really ends the library's process on each message of a scenario, once and then twice in a row: as it's packed or unpacked, as the session is opened, and as the library is loaded again. Others make it hang, or have each kind of fault leave it broken.
