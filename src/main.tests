@@ -580,3 +580,19 @@ test "neither a RESEND nor a STANDBY takes back the time that the other gave" wi
     }
   })
 }
+
+test "nothing is played if a DISREGARD or a RESEND isn't that word alone" with scenarios {
+  (input, line_number) = each(
+    ("0:00 controller 1 CLIMB TO FL350\n0:10 controller 1 DISREGARD.\n0:20 pilot 1 WILCO\n", 2),
+    (
+      "0:00 controller 1 SQUAWK 7000\n0:10 pilot 1 WILCO\n0:20 controller 2 RESEND POSITION REPORT\n0:30 controller 1 please resend\n",
+      4,
+    ),
+  )
+  with_tool(() => {
+    expect run_command("-", input: input) == CommandResult {
+      exit_code: 2,
+      stderr: "datalink: line {line_number}: an earlier clearance has this number, so DISREGARD or RESEND has to be the whole message\n",
+    }
+  })
+}
