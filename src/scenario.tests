@@ -166,3 +166,73 @@ test "only the word RESEND by itself resends" {
   expect parse("0:00 controller 1 {text}").steps
     == [Step { at: 0, message: :controller(Clearance { number: 1, text }) }]
 }
+
+// What may stand next to a word, and whether it makes that part of a longer word.
+table Neighbor   | text: Str  | joins: Bool {
+  nothing        | ""         | false
+  another_word   | " NOW "    | false
+  full_stop      | "."        | false
+  comma          | ","        | false
+  underscore     | "_"        | false
+  quotation_mark | "”"        | false
+  no_break_space | "\u{a0}"   | false
+  zero_width     | "\u{200b}" | false
+  control        | "\u{7}"    | false
+  letter         | "S"        | true
+  accented       | "É"        | true
+  digit          | "2"        | true
+}
+
+type Keyword = disregard | resend
+type Said = clearance | reply | keyword(Neighbor, Keyword, Neighbor) | alone(Keyword)
+
+// A line that's meant for an earlier clearance is either obeyed or refused, and never passed over.
+test "a DISREGARD or a RESEND for an earlier clearance is never taken for a new one" (
+  moves: List<(Bool, Said)>,
+  is_upper: Bool,
+) {
+  var text = "", steps = List<Step>()
+  for index, (is_first_number, said) in moves {
+    number: MessageNumber = if is_first_number { 1 } else { 2 }
+    (line, message) = written(number, said, is_upper)
+    text.add("0:00 {line}\n")
+    has_clearance =
+      steps.any(step => step.message is :controller(earlier) and earlier.number == number)
+    if has_clearance and has_keyword_among_other_text(said) {
+      expect parse(text) fails InvalidLine { line_number: index + 1, .. }
+      return
+    }
+
+    steps.push(Step { at: 0, message })
+  }
+
+  expect parse(text).steps == steps
+}
+
+fn has_keyword_among_other_text(said: Said) -> Bool {
+  said is :keyword(before, _, after)
+    and not (before.joins or after.joins)
+    and (before, after) != (:nothing, :nothing)
+}
+
+// Returns a line without its time, and the message that it is unless it's a mistake.
+fn written(number: MessageNumber, said: Said, is_upper: Bool) -> (Text, Message) {
+  match said {
+    :clearance => written_clearance(number, "SQUAWK 7000")
+    :reply => ("pilot {number} WILCO", :pilot(Reply { number, response: :wilco }))
+    :alone(keyword) | :keyword(:nothing, keyword, :nothing) => (
+      "controller {number} {keyword.spelled(is_upper)}",
+      if keyword is :disregard { :disregard(number) } else { :resend(number) },
+    )
+    :keyword(before, keyword, after) =>
+      written_clearance(number, "{before.text}{keyword.spelled(is_upper)}{after.text}".trim())
+  }
+}
+
+fn written_clearance(number: MessageNumber, text: Str) -> (Text, Message) {
+  ("controller {number} {text}", :controller(Clearance { number, text }))
+}
+
+fn Keyword.spelled(self, is_upper: Bool) -> Text {
+  if is_upper { @name.upper_ascii() } else { @name }
+}
