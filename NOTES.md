@@ -1,7 +1,7 @@
 # Notes
 
 ## Open questions
-- **Should a RESEND cut a STANDBY short?** The ticket counts a fresh window from the RESEND, and that can end before the deadline that a STANDBY has given. Rule 3 promises the pilot that deadline, so here the later of the two counts. For a clearance sent at 0:00 with a STANDBY at 0:10, a RESEND at 0:50 shows `reply before 3:00` and not 1:50, and one at 2:30 shows 3:30.
+None.
 
 ## Rules that must always hold
 1. The aircraft carries out a clearance only after a WILCO for it that arrived while its window was open, and then exactly once, however often it's resent. The transcript shows the WILCO first.
@@ -17,7 +17,7 @@
 - python/datalink_codec.py stands in for the school's library, with a frame layout of its own. Only src/encoder.py calls it.
 - The windows are 1:00, and 3:00 after a STANDBY, unless the scenario sets others.
 - A reply, a DISREGARD or a RESEND at the very second of the deadline is late, and a clearance sent then doesn't replace that dialogue.
-- A RESEND gives the first window again, counted from the RESEND, and never makes the deadline earlier. There's no limit on how often.
+- A RESEND gives the first window again, counted from the RESEND, and never makes the deadline earlier, so it never cuts a STANDBY short. There's no limit on how often.
 - A first STANDBY is still taken if RESENDs have already moved the deadline past the longer one. Its line shows that deadline, which it leaves alone.
 - A message that the encoder can't handle is lost, as if the radio had dropped it. But a lost UNABLE or DISREGARD still closes its dialogue. One that had no open dialogue to close is just shown as lost.
 - Nothing unpacks a clearance's frame, a RESEND's or a DISREGARD's. One that's packed wrongly is shown as sent, and the aircraft acts on the scenario's text.
@@ -27,7 +27,8 @@
 - A RESEND uses up no number, replaces nothing and isn't in the summary. It's packed as the clearance that it names, and only if that's open, so one that's ignored can't be lost.
 - With an `aircraft` line, sending a clearance replaces every open dialogue that sets any of the same items, lowest number first. All of the older clearance goes, and it stays replaced whatever becomes of the new one. A clearance that isn't sent replaces nothing.
 - With an `aircraft` line, every clearance's parts are checked as the scenario is read, even if it won't be sent. An empty part sets nothing.
-- In a part that fits no form, a word is a run of letters and digits. So `CLIMB/MAINTAIN FL350` and `HIGH-SPEED EXIT` are mistakes, while `RETURN` and `SPEEDBIRD` aren't.
+- In looking for mistakes, a word is a run of letters and digits, of any script. So the parts `CLIMB/MAINTAIN FL350` and `HIGH-SPEED EXIT` are mistakes, while `RETURN`, `SPEEDBIRD` and `RESENDING` never are.
+- DISREGARD or RESEND with other text is a mistake after any clearance with that number, even one that's closed or wasn't sent. A reply, a DISREGARD or a RESEND with that number doesn't count as one.
 - A clearance that the encoder loses still uses up its number, so a reply meant for it can't carry out another.
 - Within one second, timeouts come first, by message number, and then messages in the scenario's order. Messages take no time to arrive.
 - After the last message, the clock runs on until every dialogue is closed.

@@ -42,6 +42,8 @@ Each message has a time in minutes and seconds, a speaker and a message number. 
 - It's still the same dialogue, and can be resent any number of times. A RESEND is ignored if the dialogue is unknown or closed.
 - A STANDBY's longer window still counts from the first send. With both a STANDBY and a RESEND, the later deadline counts, so neither costs the pilot time.
 
+If an earlier clearance has the same number, any other message with the word DISREGARD or RESEND is a mistake, even `DISREGARD.` with a full stop. Under a new number, `DISREGARD THE ATIS` is a clearance.
+
 ### The aircraft
 A line such as `aircraft FL310 090 280` gives the starting level, heading and speed. It's optional, and comes at most once, before the first message. The rest of this section only applies to scenarios that have it.
 

@@ -596,3 +596,39 @@ test "nothing is played if a DISREGARD or a RESEND isn't that word alone" with s
     }
   })
 }
+
+test "text that only resembles a mistake is still played" with scenarios {
+  input = lines([
+    "0:00 controller 1 DESCENT TO FL200",
+    "0:01 controller 2 RING\u{7}",
+    "0:02 pilot 1 WILCO",
+    "0:03 controller 3 DISREGARD",
+    "0:04 controller 3 DISREGARD THE ATIS",
+    "0:05 controller 3 RESENDING",
+    "0:06 controller 3 resend",
+    "0:07 pilot 3 WILCO",
+  ])
+  with_tool(() => {
+    expect run_command("-", input: input) == CommandResult {
+      exit_code: 1,
+      stdout: lines([
+        "  0:00  #1   controller  DESCENT TO FL200 (reply before 1:00)",
+        "  0:01  #2   controller  RING\u{fffd} (not sent: the encoder raised ValueError: a cockpit display can't show U+0007)",
+        "  0:02  #1   pilot       WILCO (accepted)",
+        "  0:02  #1   aircraft    CARRIES OUT DESCENT TO FL200",
+        "  0:03  #3   controller  DISREGARD (ignored: no clearance has this number)",
+        "  0:04  #3   controller  DISREGARD THE ATIS (reply before 1:04)",
+        "  0:05  #3   controller  RESENDING (not sent: its number is already used)",
+        "  0:06  #3   controller  RESEND (reply before 1:06)",
+        "  0:07  #3   pilot       WILCO (accepted)",
+        "  0:07  #3   aircraft    CARRIES OUT DISREGARD THE ATIS",
+        "",
+        "[x] #1   accepted    DESCENT TO FL200",
+        "[ ] #2   not sent    RING\u{fffd}",
+        "[x] #3   accepted    DISREGARD THE ATIS",
+        "The aircraft carried out 2 of 3 clearances.",
+      ]),
+      stderr: "datalink: messages lost in the encoder: 1\n",
+    }
+  })
+}

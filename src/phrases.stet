@@ -61,10 +61,16 @@ fn parse_part(part: Str) -> Changes? {
   }
 }
 
-// Punctuation ends a word too, or CLIMB/MAINTAIN FL350 would be carried out and change nothing.
 fn has_reserved_word(part: Str) -> Bool {
-  words = unicode.split_where(part, c => not (unicode.is_letter(c) or unicode.is_digit(c)))
-  words.any(word => reserved_words.any(reserved => reserved == word))
+  words_in(part).any(word => reserved_words.any(reserved => reserved == word))
+}
+
+// Returns the runs of letters and digits. Punctuation ends a word too, or a slip such as
+// CLIMB/MAINTAIN FL350 would be carried out and change nothing.
+pub fn words_in(text: Str) -> List<Str> {
+  unicode
+    .split_where(text, c => not (unicode.is_letter(c) or unicode.is_digit(c)))
+    .filter(word => not word.is_empty())
 }
 
 fn parse_level(word: Str) -> Level? { Level.of(try three_digits(try word.strip_prefix("FL"))) }

@@ -45,6 +45,7 @@ pub table Problem    | message: LogLine {
   misplaced_aircraft | "`aircraft` can only be given once, before the first message"
   unclear_part       | "a part of this clearance looks like a level, a course or a speed, but fits none of their forms"
   item_set_twice     | "this clearance sets the level, the course or the speed twice"
+  keyword_not_alone  | "an earlier clearance has this number, so DISREGARD or RESEND has to be the whole message"
 }
 
 pub data InvalidLine { line_number: Int, problem: Problem }
@@ -72,6 +73,7 @@ fn with_plain_line_ends(file: [u8]) -> List<u8> {
 
 pub fn parse(file: [u8]) -> Scenario {
   var windows: Windows? = none, start: Flight? = none, steps = List<Step>(), line_number = 0
+  var used_numbers = Set<MessageNumber>()
   for line in with_plain_line_ends(file.strip_prefix(byte_order_mark) else file).split('\n') {
     line_number += 1
     {
@@ -88,7 +90,16 @@ pub fn parse(file: [u8]) -> Scenario {
       } else {
         at = parse_time(first)
         if steps.last() is some(previous) and at < previous.at { fail Problem.out_of_order }
-        steps.push(Step { at, message: parse_message(words[1..], has_aircraft: start is not none) })
+        message = parse_message(words[1..], has_aircraft: start is not none)
+        if message is :controller(clearance) {
+          if used_numbers.has(clearance.number) and has_keyword(clearance.text) {
+            fail Problem.keyword_not_alone
+          }
+
+          used_numbers.add(clearance.number)
+        }
+
+        steps.push(Step { at, message })
       }
     } catch problem {
       fail InvalidLine { line_number, problem }
@@ -126,6 +137,14 @@ fn parse_instruction(words: [Str], has_aircraft: Bool) -> Message {
   if text.equals_no_case_ascii(resend_word) { return :resend(number) }
   changes = if has_aircraft { phrases.parse_changes(text) } else { Changes {} }
   :controller(Clearance { number, text, changes })
+}
+
+// Under a number that's in use, such a clearance wouldn't be sent, and the one that it was meant to
+// withdraw or resend would go on as it was.
+fn has_keyword(text: Str) -> Bool {
+  phrases.words_in(text).any(
+    word => word.equals_no_case_ascii(disregard_word) or word.equals_no_case_ascii(resend_word)
+  )
 }
 
 fn parse_reply(words: [Str]) -> Reply {
