@@ -149,6 +149,14 @@ test "nothing is played if the `aircraft` line or a clearance's part has a mista
       "line 3: a part of this clearance looks like a level, a course or a speed, but fits none of their forms",
     ),
     (
+      "aircraft FL310 090 280\n0:00 controller 1 CLIMB TO FL350\n0:05 controller 2 DESCENT TO FL200\n0:10 pilot 2 WILCO\n0:20 pilot 1 WILCO\n",
+      "line 3: a part of this clearance looks like a level, a course or a speed, but fits none of their forms",
+    ),
+    (
+      "aircraft FL310 090 280\n0:00 controller 1 EXPECT FL200\n0:05 controller 2 REDUCE SPEED TO 260 KT\n0:10 controller 3 SQUAWK 7000, reduce to 250 kt\n",
+      "line 4: a part of this clearance looks like a level, a course or a speed, but fits none of their forms",
+    ),
+    (
       "aircraft FL310 090 280\n0:00 controller 1 FLY HEADING 270, PROCEED DIRECT TO KONAN\n",
       "line 2: this clearance sets the level, the course or the speed twice",
     ),

@@ -55,6 +55,10 @@ test "a part that nearly fits a form is a mistake" {
     "MAINTAIN 250KT",
     "MAINTAIN FL250 KT",
     "REDUCE SPEED TO 90 KT",
+    "DESCENT TO FL200",
+    "DES\u{ad}CEND TO FL200",
+    "REDUCE TO 250 KT",
+    "PROCEED TO KONAN",
   )
   expect parse_changes(text) fails Problem.unclear_part
 }
