@@ -27,7 +27,18 @@ test "a part that fits no form and has no reserved word sets nothing" {
 }
 
 test "a reserved word in a part that fits no form is a mistake" {
-  word = each("climb", "descend", "maintain", "turn", "heading", "direct", "speed")
+  word = each(
+    "climb",
+    "descend",
+    "maintain",
+    "turn",
+    "heading",
+    "direct",
+    "speed",
+    "proceed",
+    "reduce",
+    "increase",
+  )
   text = each(word, "SQUAWK 7000, SAY {word} NOW", "{word}?", "X/{word}", "{word}\u{a0}NOW")
   expect parse_changes(text) fails Problem.unclear_part
 }
@@ -70,4 +81,73 @@ test "two parts can't set the same item, even alike" {
     "MAINTAIN 250 KT, CLIMB TO FL350, REDUCE SPEED TO 240 KT",
   )
   expect parse_changes(text) fails Problem.item_set_twice
+}
+
+const every_form: List<Text> = [
+  "CLIMB TO FL350",
+  "DESCEND TO FL200",
+  "MAINTAIN FL350",
+  "TURN LEFT HEADING 270",
+  "TURN RIGHT HEADING 270",
+  "FLY HEADING 270",
+  "PROCEED DIRECT TO KONAN",
+  "REDUCE SPEED TO 250 KT",
+  "INCREASE SPEED TO 250 KT",
+  "MAINTAIN 250 KT",
+]
+
+test "a form with one word misspelled or left out never passes for a part that sets nothing" {
+  form = every_form[each(0..every_form.size)]
+  var words = form.words().map(word => "{word}")
+  index = each(0..words.size)
+  right = copy words[index]
+  words[index] = each("", "{right}T", "{right[1..]}", "{right[..1]}\u{ad}{right[1..]}")
+  changes = parse_changes(words.join(" ")) catch Problem.unclear_part { return }
+
+  // These forms have no other word to go by, as README.md warns.
+  is_only_clue = right == "MAINTAIN" or (right == "HEADING" and form.starts_with("FLY"))
+  expect changes.is_empty() == is_only_clue
+}
+
+// No run of these fits a form.
+table Word    | text: Str {
+  to          | "to"
+  into        | "INTO"
+  level       | "FL200"
+  short_level | "fl5"
+  long_level  | "FL12345678901234567890"
+  wide_level  | "FL２００"
+  no_digits   | "FL"
+  no_prefix   | "200"
+  with_letter | "FL200A"
+  flow        | "FLOW"
+  expect_word | "EXPECT"
+  procedure   | "PROCEEDS"
+}
+
+table Gap     | text: Str {
+  space       | " "
+  punctuation | ": ("
+  soft_hyphen | "\u{ad}"
+  comma       | ", "
+}
+
+test "other words are a mistake just if a level comes next after a TO, in one part" (
+  words: List<(Gap, Word)>,
+) {
+  text = words.map(((gap, word)) => "{gap.text}{word.text}").join("")
+  var has_target = false
+  for index in 1..words.size {
+    if (words[index - 1].1, words[index].1)
+          is (:to, :level | :short_level | :long_level | :wide_level)
+        and words[index].0 is not :comma {
+      has_target = true
+    }
+  }
+
+  if has_target {
+    expect parse_changes(text) fails Problem.unclear_part
+  } else {
+    expect parse_changes(text) == Changes {}
+  }
 }
