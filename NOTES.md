@@ -28,6 +28,7 @@ None.
 - With an `aircraft` line, sending a clearance replaces every open dialogue that sets any of the same items, lowest number first. All of the older clearance goes, and it stays replaced whatever becomes of the new one. A clearance that isn't sent replaces nothing.
 - With an `aircraft` line, every clearance's parts are checked as the scenario is read, even if it won't be sent. An empty part sets nothing.
 - In looking for mistakes, a word is a run of letters and digits, of any script. So the parts `CLIMB/MAINTAIN FL350` and `HIGH-SPEED EXIT` are mistakes, while `RETURN`, `SPEEDBIRD` and `RESENDING` never are.
+- The word after a TO may have punctuation before it, but not a comma, which starts another part. `TO FL5` and `TO: FL200` are mistakes, while `TO FL 200` and `TO FL200A` aren't.
 - DISREGARD or RESEND with other text is a mistake after any clearance with that number, even one that's closed or wasn't sent. A reply, a DISREGARD or a RESEND with that number doesn't count as one.
 - A clearance that the encoder loses still uses up its number, so a reply meant for it can't carry out another.
 - Within one second, timeouts come first, by message number, and then messages in the scenario's order. Messages take no time to arrive.

@@ -56,7 +56,8 @@ A clearance has parts, separated by commas. A whole part in one of these forms, 
 | Speed | `REDUCE SPEED TO 250 KT`, `INCREASE SPEED TO 250 KT`, `MAINTAIN 250 KT` |
 
 - Levels, headings and speeds have exactly three digits, and headings run from 001 to 360. A waypoint is one word of ASCII letters and digits. The verb isn't checked against what the aircraft is flying.
-- Any other part, such as `SQUAWK 7000`, sets nothing. But it's a mistake if it has any of the words CLIMB, DESCEND, MAINTAIN, TURN, HEADING, DIRECT or SPEED, even next to punctuation.
+- Any other part, such as `SQUAWK 7000` or `EXPECT FL200`, sets nothing. But it's a mistake if it has any of the words CLIMB, DESCEND, MAINTAIN, TURN, HEADING, DIRECT, SPEED, PROCEED, REDUCE or INCREASE, even next to punctuation. It's also a mistake if the word after a TO is FL with digits, as in `DESCENT TO FL200`.
+- **Other misspellings get through,** such as `MAINTIAN FL350`, `FLY HEDING 270` or `DESCENT FL200`. Such a part sets and replaces nothing, though the transcript says that it's carried out. To tell, look for a NOW line straight after CARRIES OUT. There's none if the clearance set nothing, and if only its other parts did, NOW still shows the old value. An older clearance that it should have replaced has no REPLACED BY line.
 - Two parts of a clearance that set the same item are a mistake too, and so is a bad or misplaced `aircraft` line.
 
 Sending a clearance replaces every open one that sets any of the same items, along with its other parts. So this scenario:

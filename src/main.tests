@@ -640,3 +640,38 @@ test "text that only resembles a mistake is still played" with scenarios {
     }
   })
 }
+
+test "parts that only resemble a mistake are still played" with scenarios {
+  input = lines([
+    "aircraft FL310 090 280",
+    "0:00 controller 1 CLIMB TO FL350, EXPECT FL370",
+    "0:05 controller 2 REPORT TOP OF DESCENT, YOU ARE #2 IN SEQUENCE",
+    "0:10 controller 3 SWITCH TO FLOW CONTROL, PROCEED DIRECT TO KONAN, INCREASE SPEED TO 300 KT",
+    "0:20 pilot 3 WILCO",
+    "0:25 pilot 2 WILCO",
+    "0:30 pilot 1 WILCO",
+  ])
+  with_tool(() => {
+    expect run_command("-", input: input) == CommandResult {
+      stdout: lines([
+        "  0:00  #1   controller  CLIMB TO FL350, EXPECT FL370 (reply before 1:00)",
+        "  0:05  #2   controller  REPORT TOP OF DESCENT, YOU ARE #2 IN SEQUENCE (reply before 1:05)",
+        "  0:10  #3   controller  SWITCH TO FLOW CONTROL, PROCEED DIRECT TO KONAN, INCREASE SPEED TO 300 KT (reply before 1:10)",
+        "  0:20  #3   pilot       WILCO (accepted)",
+        "  0:20  #3   aircraft    CARRIES OUT SWITCH TO FLOW CONTROL, PROCEED DIRECT TO KONAN, INCREASE SPEED TO 300 KT",
+        "  0:20  #3   aircraft    NOW FL310, DIRECT KONAN, 300 KT",
+        "  0:25  #2   pilot       WILCO (accepted)",
+        "  0:25  #2   aircraft    CARRIES OUT REPORT TOP OF DESCENT, YOU ARE #2 IN SEQUENCE",
+        "  0:30  #1   pilot       WILCO (accepted)",
+        "  0:30  #1   aircraft    CARRIES OUT CLIMB TO FL350, EXPECT FL370",
+        "  0:30  #1   aircraft    NOW FL350, DIRECT KONAN, 300 KT",
+        "",
+        "[x] #1   accepted    CLIMB TO FL350, EXPECT FL370",
+        "[x] #2   accepted    REPORT TOP OF DESCENT, YOU ARE #2 IN SEQUENCE",
+        "[x] #3   accepted    SWITCH TO FLOW CONTROL, PROCEED DIRECT TO KONAN, INCREASE SPEED TO 300 KT",
+        "The aircraft carried out 3 of 3 clearances.",
+        "It ends at FL350, DIRECT KONAN, 300 KT.",
+      ]),
+    }
+  })
+}

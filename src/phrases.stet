@@ -12,6 +12,9 @@ const reserved_words: List<Text> = [
   "HEADING",
   "DIRECT",
   "SPEED",
+  "PROCEED",
+  "REDUCE",
+  "INCREASE",
 ]
 
 // Reads the words after `aircraft`, such as FL310 090 280.
@@ -29,7 +32,7 @@ pub fn parse_changes(text: Str) -> Changes {
   var changes = Changes {}
   for part in text.upper_ascii().split(',') {
     added = parse_part(part) else {
-      if has_reserved_word(part) { fail Problem.unclear_part }
+      if looks_like_form(part) { fail Problem.unclear_part }
       continue
     }
 
@@ -61,8 +64,23 @@ fn parse_part(part: Str) -> Changes? {
   }
 }
 
-fn has_reserved_word(part: Str) -> Bool {
-  words_in(part).any(word => reserved_words.any(reserved => reserved == word))
+// The part is in capitals. A level after TO gives away a climb or a descent whose verb is
+// misspelled.
+fn looks_like_form(part: Str) -> Bool {
+  words = words_in(part)
+  for index, word in words {
+    if reserved_words.any(reserved => reserved == word) { return true }
+    if word == "TO" and words.get(index + 1) is some(next) and looks_like_level(next) {
+      return true
+    }
+  }
+
+  false
+}
+
+fn looks_like_level(word: Str) -> Bool {
+  digits = word.strip_prefix("FL") else return false
+  not digits.is_empty() and digits.chars.all(c => unicode.is_digit(c))
 }
 
 // Returns the runs of letters and digits. Punctuation ends a word too, or a slip such as
