@@ -675,3 +675,16 @@ test "parts that only resemble a mistake are still played" with scenarios {
     }
   })
 }
+
+test "nothing is played if a controller's message has a note" with scenarios {
+  input = each(
+    "aircraft FL310 090 280\n0:00 controller 1 CLIMB TO FL350\n0:05 controller 2 SQUAWK 7000 # later, DESCEND TO FL200\n0:10 pilot 2 WILCO\n",
+    "# Lesson #one\n0:00 controller 1 CLIMB TO FL350 #2 IN SEQUENCE\n0:05 controller 2 SQUAWK 7000 #check\n",
+  )
+  with_tool(() => {
+    expect run_command("-", input: input) == CommandResult {
+      exit_code: 2,
+      stderr: "datalink: line 3: a `#` in a message needs a digit straight after it, and a comment needs its own line\n",
+    }
+  })
+}
