@@ -236,3 +236,42 @@ fn written_clearance(number: MessageNumber, text: Str) -> (Text, Message) {
 fn Keyword.spelled(self, is_upper: Bool) -> Text {
   if is_upper { @name.upper_ascii() } else { @name }
 }
+
+// What a `#` can have straight after it, including nothing and digits of other scripts.
+table Piece  | text: Str {
+  hash       | "#"
+  zero       | "0"
+  nine       | "9"
+  below_zero | "/"
+  above_nine | ":"
+  wide_digit | "２"
+  letter     | "x"
+  spaced     | " 2"
+}
+
+test "a message is only played if each `#` in it begins a number" (pieces: List<Piece>) {
+  start = each("", "aircraft FL310 090 280")
+  text = "SQUAWK 7000" + pieces.map(piece => piece.text).join("")
+  file = "{start}\n  #Any # comment #\n0:00 controller 1 {text}"
+  hashes = pieces.count(piece => piece is :hash)
+  if hashes == text.count("#0") + text.count("#9") {
+    expect parse(file).steps
+      == [Step { at: 0, message: :controller(Clearance { number: 1, text }) }]
+  } else {
+    expect parse(file) fails InvalidLine { line_number: 3, .. }
+  }
+}
+
+test "no line but a comment's can have a note" {
+  line = each(
+    "windows 1:00 3:00",
+    "aircraft FL310 090 280",
+    "0:00 controller 1",
+    "0:00 controller 1 SQUAWK 7000",
+    "0:00 controller 1 DISREGARD",
+    "0:00 controller 1 RESEND",
+    "0:00 pilot 1 WILCO",
+  )
+  note = each(" # later", "#later", " #", "\t## 2", " #2 # later")
+  expect parse("{line}{note}") fails InvalidLine { line_number: 1, .. }
+}
