@@ -18,7 +18,7 @@ Build it with `stet build`, which needs Python 3.11 or later. Keep tmp/main.fore
     0:45 pilot 1 STANDBY
     2:30 pilot 1 WILCO
 
-Each message has a time in minutes and seconds, a speaker and a message number. The controller then gives the clearance, and the pilot gives WILCO, UNABLE or STANDBY. For silence, write no reply. Times can't go backward, and a line that starts with `#` is a comment. That scenario prints:
+Each message has a time in minutes and seconds, a speaker and a message number. The controller then gives the clearance, and the pilot gives WILCO, UNABLE or STANDBY. For silence, write no reply. Times can't go backward, and a line that starts with `#` is a comment. Comments need their own lines, so a `#` in a controller's message is a mistake unless a digit from 0 to 9 comes straight after it, as in `#2 IN SEQUENCE`. That scenario prints:
 
       0:00  #1   controller  CLIMB TO FL350 (reply before 1:00)
       0:20  #2   controller  TURN LEFT HEADING 270 (reply before 1:20)

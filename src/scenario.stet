@@ -46,6 +46,7 @@ pub table Problem    | message: LogLine {
   unclear_part       | "a part of this clearance looks like a level, a course or a speed, but fits none of their forms"
   item_set_twice     | "this clearance sets the level, the course or the speed twice"
   keyword_not_alone  | "an earlier clearance has this number, so DISREGARD or RESEND has to be the whole message"
+  note_in_message    | "a `#` in a message needs a digit straight after it, and a comment needs its own line"
 }
 
 pub data InvalidLine { line_number: Int, problem: Problem }
@@ -133,10 +134,16 @@ fn parse_instruction(words: [Str], has_aircraft: Bool) -> Message {
   number = leading_number(words) else fail Problem.bad_number
   if words.size == 1 { fail Problem.no_clearance }
   text = words[1..].join(" ")
+  if has_note(text) { fail Problem.note_in_message }
   if text.equals_no_case_ascii(disregard_word) { return :disregard(number) }
   if text.equals_no_case_ascii(resend_word) { return :resend(number) }
   changes = if has_aircraft { phrases.parse_changes(text) } else { Changes {} }
   :controller(Clearance { number, text, changes })
+}
+
+// A `#` may begin a number, as in #2 IN SEQUENCE. Any other was probably meant to begin a comment.
+fn has_note(text: Str) -> Bool {
+  text.split('#').list()[1..].any(after => after.get(0) is not some('0'..='9'))
 }
 
 // Under a number that's in use, such a clearance wouldn't be sent, and the one that it was meant to
