@@ -4,6 +4,7 @@
 import cli
 import io
 import ./aircraft { Aircraft, SimulatedAircraft }
+import ./encoder { Encoder }
 import ./events { Transcript }
 import ./radio { Radio }
 import ./rehearsal
@@ -24,6 +25,10 @@ claim never uses Aircraft except [rehearsal.receive]
 // That function trusts the time that it's given, so it's only reached from the one that's proved to
 // follow the script.
 claim never uses Aircraft except [rehearsal.play]
+
+// The encoder is only reached in sending a message, where its faults are contained. Opening or
+// closing a handle would count too, and a fault in either would end the program.
+claim never uses Encoder except [Radio.send_clearance, Radio.send_reply]
 
 fn main() -> u8 {
   options = cli.read<Options>("datalink") catch e { return cli.report(e) }
