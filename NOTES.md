@@ -39,4 +39,5 @@ None.
 - The library refuses a clearance that has a control character, which the transcript shows as U+FFFD.
 - After any fault, datalink_codec.py is loaded again, and the next try opens a new session of it. A fault in opening it counts as a fault on that message. Modules that it imports aren't loaded again unless the process has ended.
 - The library's process is ended if one call, or loading it, takes 8 seconds. That uses SIGALRM, so it needs a Unix, and the library has to leave that signal alone.
+- The library isn't closed when the program ends. Its process just stops, so its exit handlers and threads can't hold the program up.
 - The library's frame counter starts again after any fault. Nothing depends on it, and only `--frames` shows it.

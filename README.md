@@ -86,7 +86,7 @@ prints:
 ## The encoder
 Every message goes through python/datalink_codec.py, which runs in a process of its own. If that crashes, raises an error, garbles a reply or takes over 5 seconds, the library is loaded afresh and the message is tried once more. If that fails too, the transcript shows the message as lost or not sent, and the session goes on. A lost UNABLE or DISREGARD still closes its dialogue, and a lost RESEND leaves its dialogue as it was. The details of a crash go to standard error.
 
-The exit code is 0 for a whole session, 1 if the encoder lost a message, and 2 if the scenario can't be read or has a mistake, in which case nothing is played. It's also 2 if the library can't be loaded at the start, and 101 if the transcript can't be written.
+The exit code is 0 for a whole session, 1 if the encoder lost a message, and 2 if the scenario can't be read or has a mistake, in which case nothing is played. It's also 2 if the library can't be loaded at the start, and 101 if the transcript can't be written. A crash between messages, or after the last, loses none and doesn't change the exit code.
 
 ## What's proved, and what isn't
 These words have a narrow meaning here, and src/rules.stet has the exact rules.

@@ -1,5 +1,6 @@
 """The Python side of encoder.stet, which passes each call on to the encoding library."""
 
+import functools
 import importlib
 import signal
 import threading
@@ -42,43 +43,29 @@ with _Turn():
     import datalink_codec
 
 
-class Session:
-    def __init__(self):
-        self._codec = None
-
-    @staticmethod
-    def open() -> "Session":
-        return Session()
-
-    @property
-    def codec(self) -> datalink_codec.Session:
-        # A fault in `open` would end the program, and it has no time limit. So the library's own
-        # session is opened by the first message that needs it, and a fault is that message's.
-        if self._codec is None:
-            self._codec = datalink_codec.Session()
-        return self._codec
-
-    def discard_codec(self):
-        self._codec = None
+@functools.cache
+def _session() -> datalink_codec.Session:
+    """Opens the library's session for the first message, so that a fault here is that message's."""
+    return datalink_codec.Session()
 
 
-def reset(session: Session) -> None:
+def reset() -> None:
     with _Turn():
-        session.discard_codec()
+        _session.cache_clear()
         importlib.reload(datalink_codec)
 
 
-def pack_clearance(session: Session, clearance: Clearance) -> bytes:
+def pack_clearance(clearance: Clearance) -> bytes:
     with _Turn():
-        return session.codec.pack_clearance(clearance.number, clearance.text)
+        return _session().pack_clearance(clearance.number, clearance.text)
 
 
-def pack_reply(session: Session, reply: Reply) -> bytes:
+def pack_reply(reply: Reply) -> bytes:
     with _Turn():
-        return session.codec.pack_reply(reply.number, reply.response.upper())
+        return _session().pack_reply(reply.number, reply.response.upper())
 
 
-def unpack_reply(session: Session, frame: bytes, _sent: Reply) -> Reply:
+def unpack_reply(frame: bytes, _sent: Reply) -> Reply:
     with _Turn():
-        number, word = session.codec.unpack_reply(frame)
+        number, word = _session().unpack_reply(frame)
     return Reply(number, Response(word.lower()))

@@ -2,47 +2,41 @@
 import codec
 import ./messages { Response }
 
-fn frame_of(session: Session, reply: Reply) -> Frame {
-  :ok(frame) = Encoder.pack_reply(session, reply) else panic("a reply wasn't packed")
+fn frame_of(reply: Reply) -> Frame {
+  :ok(frame) = Encoder.pack_reply(reply) else panic("a reply wasn't packed")
   frame
 }
 
 test "frames have the documented layout, and the session counts them" {
-  session = Session.open()
-  expect Encoder.pack_clearance(session, Clearance { number: 7, text: "CLIMB" }) is :ok(frame)
+  _ = Encoder.reset()
+  expect Encoder.pack_clearance(Clearance { number: 7, text: "CLIMB" }) is :ok(frame)
     and codec.hex(frame) == "00000000000007434c494d420a0f9470"
-  expect codec.hex(frame_of(session, Reply { number: 7, response: :unable }))
-    == "02000100000007a9f77244"
+  expect codec.hex(frame_of(Reply { number: 7, response: :unable })) == "02000100000007a9f77244"
 }
 
 test "any reply unpacks as it was packed" (reply: Reply) {
-  session = Session.open()
-  expect Encoder.unpack_reply(session, frame_of(session, reply), reply) == :ok(reply)
+  expect Encoder.unpack_reply(frame_of(reply), reply) == :ok(reply)
 }
 
 test "a frame with any bit flipped is refused" {
-  session = Session.open()
   reply = Reply { number: 7, response: each(Response.all) }
-  frame = frame_of(session, reply)
+  frame = frame_of(reply)
   for bit in 0..frame.size * 8 {
     var damaged = copy frame
     damaged[bit / 8] ^= u8(1 << (bit % 8))
-    expect Encoder.unpack_reply(session, damaged, reply) is :failed(_)
+    expect Encoder.unpack_reply(damaged, reply) is :failed(_)
   }
 }
 
 test "a short frame and a clearance's frame aren't replies" {
-  session = Session.open()
   reply = Reply { number: 7, response: :wilco }
-  expect Encoder.unpack_reply(session, frame_of(session, reply)[1..], reply) is :failed(_)
-  expect Encoder.pack_clearance(session, Clearance { number: 7, text: "" }) is :ok(frame)
-    and Encoder.unpack_reply(session, frame, reply) is :failed(_)
+  expect Encoder.unpack_reply(frame_of(reply)[1..], reply) is :failed(_)
+  expect Encoder.pack_clearance(Clearance { number: 7, text: "" }) is :ok(frame)
+    and Encoder.unpack_reply(frame, reply) is :failed(_)
 }
 
 test "a clearance may have any text but control characters" {
-  session = Session.open()
-  expect Encoder.pack_clearance(session, Clearance { number: 1, text: "HEADING 270°" }) is :ok(_)
-  expect Encoder.pack_clearance(session, Clearance { number: 2, text: "CLIMB\u{7}" })
-      is :failed(error)
+  expect Encoder.pack_clearance(Clearance { number: 1, text: "HEADING 270°" }) is :ok(_)
+  expect Encoder.pack_clearance(Clearance { number: 2, text: "CLIMB\u{7}" }) is :failed(error)
     and error.message == "ValueError: a cockpit display can't show U+0007"
 }

@@ -3,6 +3,7 @@
 // Plays a scenario of controller-pilot datalink messages, and prints its transcript.
 import cli
 import io
+import tasks
 import ./aircraft { Aircraft, SimulatedAircraft }
 import ./encoder { Encoder }
 import ./events { Transcript }
@@ -30,7 +31,10 @@ claim never uses Aircraft except [rehearsal.play]
 // closing a handle would count too, and a fault in either would end the program.
 claim never uses Encoder except [Radio.send_clearance, Radio.send_reply]
 
-fn main() -> u8 {
+// A return would wait for the library's process to end, though it has nothing to save and may hang.
+fn main() -> u8 { tasks.quit(run()) }
+
+fn run() -> u8 {
   options = cli.read<Options>("datalink") catch e { return cli.report(e) }
   contents = io.reader_or_stdin(options.file.path()).read_all() catch e {
     return io.report(2, "datalink: {e}")

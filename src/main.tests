@@ -4,6 +4,7 @@ import server/scenarios { CommandResult, run_command }
 const lesson: [u8] = embed "../scenarios/lesson.txt"
 
 fn with_tool(scene: fn()) {
+  _ = Encoder.reset()  // The tests share the library's process, where each real run has its own.
   scenarios.run(main, autostart: false, files: [("lesson.txt", lesson.utf8_lossy())], scene)
 }
 

@@ -1,9 +1,8 @@
 // The simulated radio. It carries each message as a frame, and keeps the encoder's faults from
 // reaching the rest of the session.
-import reopen
 import runtime
 import tasks
-import ./encoder { Encoder, Frame, Session }
+import ./encoder { Encoder, Frame }
 import ./messages { Clearance, Reply }
 
 // Why a message was lost.
@@ -11,12 +10,12 @@ pub type Fault = crashed | garbled | no_answer | raised(message: Text)
 
 pub data Received { frame: Frame, reply: Reply }
 
-pub type Radio { session: Session }
+pub type Radio {}
 
-pub fn Radio.open() -> Radio { Radio { session: reopen.after_crash(() => Session.open()) } }
+pub fn Radio.open() -> Radio { Radio {} }
 
 pub fn Radio.send_clearance(self, clearance: Clearance) -> Frame {
-  @with_second_try(() => match Encoder.pack_clearance(@session, clearance) {
+  @with_second_try(() => match Encoder.pack_clearance(clearance) {
     :ok(frame) => frame
     :failed(error) => fail Fault.raised(error.message)
     :malformed => fail Fault.garbled
@@ -30,14 +29,14 @@ pub fn Radio.send_reply(self, reply: Reply) -> Received {
   claim if succeeds { result.reply == reply }
 
   @with_second_try(() => {
-    frame = match Encoder.pack_reply(@session, reply) {
+    frame = match Encoder.pack_reply(reply) {
       :ok(packed) => packed
       :failed(error) => fail Fault.raised(error.message)
       :malformed => fail Fault.garbled
       :timed_out | :canceled => fail Fault.no_answer
     }
 
-    match Encoder.unpack_reply(@session, frame, reply) {
+    match Encoder.unpack_reply(frame, reply) {
       :ok(decoded) => Received { frame, reply: decoded }
       :failed(error) => fail Fault.raised(error.message)
       :malformed => fail Fault.garbled
@@ -55,7 +54,7 @@ fn Radio.with_second_try<R: Copy + Owned>(self, encode: concurrent fn() -> R fai
 fn Radio.try_once<R: Copy + Owned>(self, encode: concurrent fn() -> R fails Fault) -> R {
   contained(encode) catch fault {
     // If this fails too, either the process has ended or the next try's fault brings another reset.
-    contained(() => { _ = Encoder.reset(@session) }) catch _ {}
+    contained(() => { _ = Encoder.reset() }) catch _ {}
     fail fault
   }
 }

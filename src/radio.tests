@@ -8,11 +8,11 @@ const unable = Reply { number: 1, response: :unable }
 type CrashesOn13 {}
 
 CrashesOn13 is Encoder {
-  forward open, reset, pack_reply, unpack_reply
+  forward reset, pack_reply, unpack_reply
 
-  fn pack_clearance(self, session: Session, clearance: Clearance) -> Encoder.pack_clearance {
+  fn pack_clearance(self, clearance: Clearance) -> Encoder.pack_clearance {
     if clearance.number == 13 { panic("the library's process ended") }
-    Encoder.pack_clearance(session, clearance)
+    Encoder.pack_clearance(clearance)
   }
 }
 
@@ -20,11 +20,9 @@ CrashesOn13 is Encoder {
 type AlwaysDecodes { reply: Reply }
 
 AlwaysDecodes is Encoder {
-  forward open, reset, pack_clearance, pack_reply
+  forward reset, pack_clearance, pack_reply
 
-  fn unpack_reply(self, _session: Session, _frame: [u8], _sent: Reply) -> Encoder.unpack_reply {
-    :ok(@reply)
-  }
+  fn unpack_reply(self, _frame: [u8], _sent: Reply) -> Encoder.unpack_reply { :ok(@reply) }
 }
 
 test "a reply arrives as it was sent" (reply: Reply) {
