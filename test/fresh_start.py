@@ -1,0 +1,81 @@
+#!/usr/bin/env python3
+"""Has libraries that work at the program's start refuse one clearance, in a copy of the program.
+
+Each has to work as well afterwards, so only that clearance is lost.
+"""
+
+import os
+import shutil
+import subprocess
+from pathlib import Path
+
+SCENARIO = """\
+0:00 controller 1 CLIMB TO FL350
+0:01 controller 2 RING\a
+0:02 pilot 1 WILCO
+0:03 controller 3 SQUAWK 7000
+0:04 pilot 3 WILCO
+"""
+
+TRANSCRIPT = """\
+  0:00  #1   controller  CLIMB TO FL350 (reply before 1:00)
+  0:01  #2   controller  RING\ufffd (not sent: the encoder raised ValueError: a cockpit display can't show U+0007)
+  0:02  #1   pilot       WILCO (accepted)
+  0:02  #1   aircraft    CARRIES OUT CLIMB TO FL350
+  0:03  #3   controller  SQUAWK 7000 (reply before 1:03)
+  0:04  #3   pilot       WILCO (accepted)
+  0:04  #3   aircraft    CARRIES OUT SQUAWK 7000
+
+[x] #1   accepted    CLIMB TO FL350
+[ ] #2   not sent    RING\ufffd
+[x] #3   accepted    SQUAWK 7000
+The aircraft carried out 2 of 3 clearances.
+"""
+
+
+def set_up_by(statement):
+    """Returns code that runs the statement partway through filling a table."""
+    return f"""
+_RESPONSE_KINDS = {{}}
+{statement}
+_RESPONSE_KINDS.update(WILCO=1, UNABLE=2, STANDBY=3)
+"""
+
+
+def with_flag_in(place):
+    """Returns code that has a refused clearance leave a flag set in that dictionary."""
+    return f"""
+class Session(Session):
+    def pack_clearance(self, number, text):
+        if "busy" in {place}:
+            raise RuntimeError("still busy")
+        {place}["busy"] = "yes"
+        frame = super().pack_clearance(number, text)
+        del {place}["busy"]
+        return frame
+"""
+
+
+# Each of these goes at the end of a library.
+LIBRARIES = {
+    "signal handler": set_up_by("import signal; signal.signal(signal.SIGINT, signal.SIG_IGN)"),
+    "own flag": with_flag_in("globals()"),
+    "imported flag": with_flag_in("vars(zlib)"),
+}
+
+shutil.copy(os.environ["PROGRAM"], "faulty")
+shutil.copytree(os.environ["PROGRAM"] + ".foreign", "faulty.foreign")
+[library] = Path("faulty.foreign").glob("*/project/datalink_codec.py")
+shutil.rmtree(library.with_name("__pycache__"), ignore_errors=True)
+working = library.read_text()
+
+problems = []
+for name, code in LIBRARIES.items():
+    library.write_text(working + code)
+    run = subprocess.run(
+        ["./faulty", "-"], input=SCENARIO, capture_output=True, text=True, timeout=90
+    )
+    if (run.returncode, run.stdout) != (1, TRANSCRIPT):
+        problems.append(f"{name}: exited with {run.returncode}:\n{run.stdout}")
+
+assert not problems, "\n".join(problems)
