@@ -59,6 +59,10 @@ class Session(Session):
 # Each of these goes at the end of a library.
 LIBRARIES = {
     "signal handler": set_up_by("import signal; signal.signal(signal.SIGINT, signal.SIG_IGN)"),
+    "event loop": set_up_by("import asyncio; asyncio.get_event_loop()"),
+    "start method": set_up_by("import multiprocessing; multiprocessing.set_start_method('spawn')"),
+    # That's longer than a message may take, but within the limit for loading.
+    "slow load": set_up_by("import time; time.sleep(5.5)"),
     "own flag": with_flag_in("globals()"),
     "imported flag": with_flag_in("vars(zlib)"),
 }

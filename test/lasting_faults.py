@@ -1,7 +1,8 @@
 #!/usr/bin/env python3
 """Has each kind of fault, at each call of the library, leave it broken for good.
 
-That may cost the message that caused it, and no other. It runs a copy of the built program.
+That may cost the message that caused it, and no other. The damage is the process's, so it stands for
+any that a fault could leave there. It runs a copy of the built program.
 """
 
 import os
@@ -29,13 +30,13 @@ CALLS = {
 }
 
 # Each has a call, a fault, and whether that comes only on the first try. Nothing unpacks a
-# clearance, so a garbled one isn't noticed. A hung process can't remember that it has hung.
+# clearance, so a garbled one isn't noticed.
 CASES = [
     (call, fault, is_once)
     for call in CALLS
     for fault in FAULTS
     for is_once in (False, True)
-    if (call, fault) != ("pack_clearance", "garble") and (fault, is_once) != ("hang", True)
+    if (call, fault) != ("pack_clearance", "garble")
 ]
 
 # This goes at the end of the library. A message's number picks its case.
@@ -44,24 +45,29 @@ BREAKAGE = f"""
 import os
 import sys
 import time
+from pathlib import Path
 
 _CASES = dict(enumerate({CASES!r}, 10))
-_is_broken = False
 
 
 class Session(Session):
-    _is_broken = False
-
     def _answer(self, call, number, right, garbled):
-        global _is_broken
-        if _is_broken or self._is_broken:
+        if "IS_BROKEN" in os.environ:
             raise RuntimeError("an earlier fault broke the library")
         faulty_call, fault, is_once = _CASES.get(number, (None, None, None))
-        if call != faulty_call or (is_once and "HAS_FAILED" in os.environ):
+        if call != faulty_call:
             return right
 
-        os.environ["HAS_FAILED"] = "yes"
-        _is_broken = self._is_broken = True
+        # The sandbox lets it save nothing, so it looks for an earlier fault in the program's log.
+        log = Path(__file__).with_name(f"stderr{{number}}")
+        if is_once and "IS_BROKEN" in log.read_text():
+            return right
+
+        print("IS_BROKEN", file=sys.stderr, flush=True)
+        while "IS_BROKEN" not in log.read_text():
+            time.sleep(0.01)
+
+        os.environ["IS_BROKEN"] = "yes"
         match fault:
             case "raise":
                 raise ValueError("odd")
@@ -121,13 +127,20 @@ def problem_with(case):
             # The same try goes on to unpack the frame, with the library broken.
             notes[2] = "lost: the encoder raised RuntimeError: an earlier fault broke the library"
 
-    run = subprocess.run(
-        ["./faulty", "-"], input="\n".join(scenario), capture_output=True, text=True, timeout=60
-    )
+    log = library.with_name(f"stderr{number}")
+    with log.open("w") as stderr:
+        run = subprocess.run(
+            ["./faulty", "-"],
+            input="\n".join(scenario),
+            stdout=subprocess.PIPE,
+            stderr=stderr,
+            text=True,
+            timeout=60,
+        )
     shown = re.findall(r"\((.*)\)$", run.stdout, re.MULTILINE)
     if (run.returncode, shown) != (0 if is_once else 1, notes):
         return f"{case} exited with {run.returncode}:\n{run.stdout}"
-    if "still busy" in run.stderr:
+    if "still busy" in log.read_text():
         return f"{case} left a call running"
     return None
 
