@@ -9,7 +9,7 @@ None.
 3. My first STANDBY gives me until the longer deadline, counted from when the clearance was first sent. It never costs me time, and a second one changes nothing, even after a RESEND. The controller can still replace or withdraw the clearance.
 4. A dialogue that isn't accepted, refused, replaced or withdrawn in time times out at its deadline, and not before.
 5. A message number names one clearance for the whole session, and a reply, a DISREGARD or a RESEND affects only the open dialogue that it names.
-6. An encoder that crashes, hangs or garbles a message costs at most that message. The session goes on with its dialogues intact.
+6. An encoder that crashes, hangs or garbles a message costs at most that message. The session goes on with its dialogues intact, and the encoder works as it did at the program's start.
 7. A clearance that's been replaced or withdrawn is never carried out, even if the encoder loses the DISREGARD.
 8. An older clearance never overrides a newer one. Each item that the aircraft flies comes from the last-sent clearance that set it and was carried out, or else from the start.
 
@@ -37,7 +37,7 @@ None.
 - A scenario is UTF-8. Its keywords may be in any case, and runs of spaces or tabs count as one space. No time may pass 71582788:15.
 - A line ends with LF, CR LF, CR, a vertical tab, a form feed, U+0085, U+2028 or U+2029.
 - The library refuses a clearance that has a control character, which the transcript shows as U+FFFD.
-- After any fault, datalink_codec.py is loaded again, and the next try opens a new session of it. A fault in opening it counts as a fault on that message. Modules that it imports aren't loaded again unless the process has ended.
-- The library's process is ended if one call, or loading it, takes 8 seconds. That uses SIGALRM, so it needs a Unix, and the library has to leave that signal alone.
+- A fault in opening the library's session counts as a fault on the message that needed it.
+- Loading the library may take up to 8 seconds, after a fault as at the start, and that isn't counted against a message's 5. The limit uses SIGALRM, so it needs a Unix.
 - The library isn't closed when the program ends. Its process just stops, so its exit handlers and threads can't hold the program up.
 - The library's frame counter starts again after any fault. Nothing depends on it, and only `--frames` shows it.

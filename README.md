@@ -84,7 +84,9 @@ prints:
     It ends at FL200, HEADING 090, 280 KT.
 
 ## The encoder
-Every message goes through python/datalink_codec.py, which runs in a process of its own. If that crashes, raises an error, garbles a reply or takes over 5 seconds, the library is loaded afresh and the message is tried once more. If that fails too, the transcript shows the message as lost or not sent, and the session goes on. A lost UNABLE or DISREGARD still closes its dialogue, and a lost RESEND leaves its dialogue as it was. The details of a crash go to standard error.
+Every message goes through python/datalink_codec.py, which runs in a process of its own. If that crashes, raises an error, garbles a reply or takes over 5 seconds, its process is replaced by a new one, with nothing left over, and the message is tried once more. If that fails too, the transcript shows the message as lost or not sent, and the session goes on. A lost UNABLE or DISREGARD still closes its dialogue, and a lost RESEND leaves its dialogue as it was. The details of a crash go to standard error, as does a line for each process that's replaced. That takes a moment, so a lost message costs about a tenth of a second, or more if the library is slow to load.
+
+The library runs in a sandbox, where it can't write files, not even a log. It also has to leave SIGALRM alone, since that's what ends it if it's stuck. A session may not outlive a library process that's suspended, or the killing of the helper process that starts it.
 
 The exit code is 0 for a whole session, 1 if the encoder lost a message, and 2 if the scenario can't be read or has a mistake, in which case nothing is played. It's also 2 if the library can't be loaded at the start, and 101 if the transcript can't be written. A crash between messages, or after the last, loses none and doesn't change the exit code.
 
@@ -119,4 +121,4 @@ The proofs cover the dialogues, what the aircraft is told to do, and which messa
 - The Python library, and that it's given the right number and text to pack.
 - That each timeout is shown once, and in order among the messages. Generated sessions are compared with a separate model.
 - That a message is lost only if both tries fail.
-- That a session goes on after the encoder crashes or hangs. A script really ends the library's process on each message of a scenario, once and then twice in a row: as it's packed or unpacked, as the session is opened, and as the library is loaded again. Others make it hang, or have each kind of fault leave it broken.
+- That a session goes on after the encoder crashes or hangs. A script really ends the library's process on each message of a scenario, once and then twice in a row: as it's packed or unpacked, as the session is opened, and as the library is loaded again. Others make it hang, have each kind of fault leave its process broken, use libraries that can only be set up once, and end it outside any message.

@@ -1,21 +1,26 @@
 """The Python side of encoder.stet, which passes each call on to the encoding library."""
 
 import functools
-import importlib
+import os
 import signal
 import threading
 import time
 
 from stet import Clearance, Reply, Response
 
-# This is after encoder.stet gives up on a call, and before it gives up on the reset that follows.
+# This is after encoder.stet gives up on a call, and before it gives up on the `stop` that follows.
 _STUCK_SECONDS = 8
+
+# This is time for `stop` to be answered. If the process ended first, it would be logged as a panic.
+_ANSWER_SECONDS = 0.002
+
+_stopped = threading.Event()
 
 
 class _Turn:
     """Lets one call at a time into the library, and has the kernel end the process if it hangs.
 
-    Nothing else can stop a hung call. As a crash, it leaves later calls a new process.
+    Nothing else can end a hang in loading, or one that holds the interpreter's lock.
     """
 
     _lock = threading.Lock()
@@ -49,10 +54,17 @@ def _session() -> datalink_codec.Session:
     return datalink_codec.Session()
 
 
-def reset() -> None:
-    with _Turn():
-        _session.cache_clear()
-        importlib.reload(datalink_codec)
+def stop() -> None:
+    # Only a new process is sure to have nothing left over. Reloading the library would keep its
+    # globals and its imports, and would set it up twice, off the main thread.
+    _stopped.set()
+    threading.Timer(_ANSWER_SECONDS, os._exit, [0]).start()
+
+
+def load() -> None:
+    # A process loads the library before it takes any call.
+    if _stopped.is_set():
+        os._exit(0)
 
 
 def pack_clearance(clearance: Clearance) -> bytes:

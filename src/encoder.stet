@@ -7,9 +7,13 @@ pub type Frame = List<u8>
 // The library's own session stays in Python, and keeps nothing about the dialogues. Stet holds no
 // handle to it, since a fault in opening or closing one would end the program.
 pub port Encoder {
-  // Drops the library's object, and loads the library again. If a call is still running, this waits
-  // until it returns or its process is ended.
-  reset() within 5s
+  // Ends the library's process just after it answers, even if an earlier call is still running.
+  // This and `load` wait longer than a stuck process can last.
+  stop() within 10s
+
+  // Starts a process if there's none, and waits until it has loaded the library. One that's been
+  // stopped never answers this, and ends at once.
+  load() within 10s
 
   pack_clearance(clearance: Clearance) within 5s -> ok(Frame) | failed(glue.LibraryError)
 

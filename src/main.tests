@@ -1,10 +1,12 @@
 // These tests run the real main, and the real Python library, on a simulated machine.
 import server/scenarios { CommandResult, run_command }
+import ./encoder_helpers { KeepsProcess, restart_frame_counter }
 
 const lesson: [u8] = embed "../scenarios/lesson.txt"
 
+with Encoder = KeepsProcess {}
+
 fn with_tool(scene: fn()) {
-  _ = Encoder.reset()  // The tests share the library's process, where each real run has its own.
   scenarios.run(main, autostart: false, files: [("lesson.txt", lesson.utf8_lossy())], scene)
 }
 
@@ -73,6 +75,7 @@ test "stray and lost messages are shown, and the session goes on" with scenarios
 }
 
 test "--frames shows what the radio carries" with scenarios {
+  restart_frame_counter()
   with_tool(() => {
     result = run_command("--frames -", input: "0:00 controller 7 CLIMB\n0:05 pilot 7 UNABLE\n")
     expect result.stdout.starts_with(lines([
@@ -319,6 +322,7 @@ test "a DISREGARD is packed as a clearance, even if it's ignored" with scenarios
     "0:10 controller 2 disregard",
     "0:15 controller 8 DISREGARD",
   ])
+  restart_frame_counter()
   with_tool(() => {
     expect run_command("--frames -", input: input) == CommandResult {
       stdout: lines([
@@ -528,6 +532,7 @@ test "a RESEND is packed as its clearance, unless it's ignored" with scenarios {
     "1:20 controller 9 RESEND",
     "1:30 controller 2 SQUAWK 7000",
   ])
+  restart_frame_counter()
   with_tool(() => {
     expect run_command("--frames -", input: input) == CommandResult {
       stdout: lines([

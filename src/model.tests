@@ -2,6 +2,7 @@
 // keeps no table or timers: it finds each clearance's fate by reading the script.
 import ./aircraft { Aircraft, SimulatedAircraft }
 import ./encoder { Encoder }
+import ./encoder_helpers { KeepsProcess }
 import ./events { Event, Transcript }
 import ./flight { Flight }
 import ./messages { Reply, Response }
@@ -173,7 +174,7 @@ fn Recording.endings(self, number: u32) -> List<(Int, Text)> {
   endings
 }
 
-with Transcript = Recording {}
+with Transcript = Recording {}, Encoder = KeepsProcess {}
 
 fn check_against_model(moves: [Move], has_aircraft: Bool) {
   arrange_trouble(moves, has_aircraft)

@@ -53,10 +53,25 @@ fn Radio.with_second_try<R: Copy + Owned>(self, encode: concurrent fn() -> R fai
 // Any fault may have left the library broken, so the next try starts afresh.
 fn Radio.try_once<R: Copy + Owned>(self, encode: concurrent fn() -> R fails Fault) -> R {
   contained(encode) catch fault {
-    // If this fails too, either the process has ended or the next try's fault brings another reset.
-    contained(() => { _ = Encoder.reset() }) catch _ {}
+    restart_encoder()
     fail fault
   }
+}
+
+// Replaces the library's process. Loading isn't left to the next try, which has less time for it.
+fn restart_encoder() {
+  contained(() => { _ = Encoder.stop() }) catch _ {}
+
+  // If the old process outlasts this pause, the first load ends it, which only adds to the log. If
+  // the second fails too, the next try starts a process itself.
+  _ = tasks.sleep(15ms)
+  load_encoder() catch _ {
+    load_encoder() catch _ {}
+  }
+}
+
+fn load_encoder() {
+  contained(() => { _ = Encoder.load() })
 }
 
 // A call of the encoder panics if its process dies, or if its answer breaks the guarded claim.

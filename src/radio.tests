@@ -1,14 +1,17 @@
 import glue
 import sim
+import ./encoder_helpers { KeepsProcess }
 
 const climb = Clearance { number: 1, text: "CLIMB" }
 const unable = Reply { number: 1, response: :unable }
+
+with Encoder = KeepsProcess {}
 
 // Stands in front of the real library, and panics on message 13, as a call does when it crashes.
 type CrashesOn13 {}
 
 CrashesOn13 is Encoder {
-  forward reset, pack_reply, unpack_reply
+  forward stop, load, pack_reply, unpack_reply
 
   fn pack_clearance(self, clearance: Clearance) -> Encoder.pack_clearance {
     if clearance.number == 13 { panic("the library's process ended") }
@@ -20,7 +23,7 @@ CrashesOn13 is Encoder {
 type AlwaysDecodes { reply: Reply }
 
 AlwaysDecodes is Encoder {
-  forward reset, pack_clearance, pack_reply
+  forward stop, load, pack_clearance, pack_reply
 
   fn unpack_reply(self, _frame: [u8], _sent: Reply) -> Encoder.unpack_reply { :ok(@reply) }
 }
@@ -102,7 +105,7 @@ test "a clearance is lost only if both tries fail" {
   }
 
   expect Encoder.pack_clearance.calls.size == attempts.size
-  expect Encoder.reset.calls.size == attempts.count(attempt => attempt is not :works)
+  expect Encoder.stop.calls.size == attempts.count(attempt => attempt is not :works)
 }
 
 test "a reply is lost only if both tries fail, in packing or in unpacking" {
@@ -133,5 +136,5 @@ test "a reply is lost only if both tries fail, in packing or in unpacking" {
   }
 
   expect Encoder.pack_reply.calls.size == attempts.size
-  expect Encoder.reset.calls.size == attempts.count(attempt => attempt is not :works)
+  expect Encoder.stop.calls.size == attempts.count(attempt => attempt is not :works)
 }

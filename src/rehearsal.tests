@@ -1,6 +1,7 @@
 import glue
 import ./aircraft { SimulatedAircraft }
 import ./encoder { Encoder }
+import ./encoder_helpers { KeepsProcess }
 import ./events { Event }
 import ./messages { MessageNumber }
 
@@ -10,7 +11,7 @@ Recording is Transcript {
   fn record(edit self, at: Int, event: Event) { @entries.push((at, event)) }
 }
 
-with Transcript = Recording {}, Aircraft = SimulatedAircraft.new()
+with Transcript = Recording {}, Aircraft = SimulatedAircraft.new(), Encoder = KeepsProcess {}
 
 fn rehearse(lines: [Str]) -> Dialogues { play(scenario.parse(lines.join("\n")), Radio.open()) }
 

@@ -149,9 +149,10 @@ for index, line in enumerate(SCENARIO):
         for second in points_of(line) + ["open"]:
             check([first, second], lost)
 
-        # The reset between the tries loads the library, and then the second try does.
-        check([first, "load"], undisturbed)
-        check([first, "load", "load"], lost)
+        # Each of the restart's three calls loads the library, and then the second try does.
+        for loads in range(1, 4):
+            check([first] + ["load"] * loads, undisturbed)
+        check([first] + ["load"] * 4, lost)
 
 # Crashes don't add up: each message gets its own second try.
 check([points_of(line)[-1] for line in SCENARIO], undisturbed)

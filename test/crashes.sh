@@ -12,8 +12,7 @@ cat >> "$library" <<'END'
 import os
 import time
 
-# The count is the process's, so it outlasts a reload.
-_frames_packed = globals().get("_frames_packed", 0)
+_frames_packed = 0
 
 
 class Session(Session):
@@ -74,5 +73,5 @@ diff expected out
 test "$code" = 1
 test "$(tail -n 1 err)" = "datalink: messages lost in the encoder: 3"
 
-# Message 3 crashed it twice, and a fourth frame did at 0:03, 0:08 and 2:00.
-test "$(grep -c 'exited with code 70' err)" = 5
+# Message 3 crashed it twice, and a fourth frame did at 0:03 and 0:08.
+test "$(grep -c 'exited with code 70' err)" = 4

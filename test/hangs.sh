@@ -13,14 +13,13 @@ cat >> "$library" <<'END'
 import time
 from pathlib import Path
 
-_next_open_hangs = "killed" not in Path(__file__).with_name("stderr").read_text()
+# The program has reported nothing until its first process ends.
+_is_first_process = not Path(__file__).with_name("stderr").read_text()
 
 
 class Session(Session):
     def __init__(self):
-        global _next_open_hangs
-        if _next_open_hangs:
-            _next_open_hangs = False
+        if _is_first_process:
             time.sleep(600)
         super().__init__()
 

@@ -36,20 +36,20 @@ END
 
 cat > expected <<END
   0:00  #1   controller  CLIMB (reply before 1:00)
-  0:01  #2   controller  ODD (not sent: the encoder crashed)
+  0:01  #2   controller  ODD (reply before 1:01)
   0:02  #1   pilot       WILCO (accepted)
   0:02  #1   aircraft    CARRIES OUT CLIMB
+  1:01  #2   clock       TIMED OUT
 
 [x] #1   accepted    CLIMB
-[ ] #2   not sent    ODD
+[ ] #2   timed out   ODD
 The aircraft carried out 1 of 2 clearances.
 END
 
-# After a crash, the hang costs that message its second try, and nothing else.
-code=0
-timeout 45 ./faulty scenario > out 2> "$folder/stderr" || code=$?
+# After a crash, the hang falls on the restart, and the message still gets its second try.
+timeout 45 ./faulty scenario > out 2> "$folder/stderr"
 diff expected out
-test "$code" = 1
+grep -q killed "$folder/stderr"
 
 # At the start, it's a library that can't be loaded.
 touch "$folder/at_start"

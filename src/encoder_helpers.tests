@@ -1,0 +1,18 @@
+// Tests share one process of the real library, and a test fails if that ends during a call. So it's
+// the scripts in test/ that try how it's restarted.
+import sim
+import ./encoder { Encoder }
+
+// Leaves the process running after a fault, which the stand-in library is none the worse for.
+pub data KeepsProcess {}
+
+pub KeepsProcess is Encoder {
+  forward pack_clearance, pack_reply, unpack_reply
+
+  fn stop(self) -> Encoder.stop { :ok }
+
+  fn load(self) -> Encoder.load { :ok }
+}
+
+// Gives the rest of a test a new process, as a real run has.
+pub fn restart_frame_counter() { _ = sim.in_own_run(() => []) }
