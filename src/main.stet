@@ -7,7 +7,7 @@ import tasks
 import ./aircraft { Aircraft, SimulatedAircraft }
 import ./encoder { Encoder }
 import ./events { Transcript }
-import ./radio { Radio }
+import ./radio
 import ./rehearsal
 import ./scenario
 import ./transcript { Printer }
@@ -29,7 +29,7 @@ claim never uses Aircraft except [rehearsal.play]
 
 // The encoder is only reached in sending a message, where its faults are contained. Opening or
 // closing a handle would count too, and a fault in either would end the program.
-claim never uses Encoder except [Radio.send_clearance, Radio.send_reply]
+claim never uses Encoder except [radio.send_clearance, radio.send_reply]
 
 // A return would wait for the library's process to end, though it has nothing to save and may hang.
 fn main() -> u8 { tasks.quit(run()) }
@@ -44,10 +44,9 @@ fn run() -> u8 {
     return io.report(2, "datalink: line {e.line_number}: {e.problem.message}")
   }
 
-  link = Radio.open()
   var printer = Printer.new(shows_frames: options.frames)
   var plane = SimulatedAircraft.new(script.start)
-  session = with Transcript = edit printer, Aircraft = edit plane { rehearsal.play(script, link) }
+  session = with Transcript = edit printer, Aircraft = edit plane { rehearsal.play(script) }
   transcript.print_summary(session, plane)
 
   if printer.lost_messages == 0 { return 0 }

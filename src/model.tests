@@ -6,7 +6,6 @@ import ./encoder_helpers { KeepsProcess }
 import ./events { Event, Transcript }
 import ./flight { Flight }
 import ./messages { Reply, Response }
-import ./radio { Radio }
 import ./rehearsal
 import ./scenario
 
@@ -180,7 +179,7 @@ fn check_against_model(moves: [Move], has_aircraft: Bool) {
   arrange_trouble(moves, has_aircraft)
   script = scenario.parse(script_of(moves, has_aircraft))
   var plane = SimulatedAircraft.new(script.start)
-  with Aircraft = edit plane { _ = rehearsal.play(script, Radio.open()) }
+  with Aircraft = edit plane { _ = rehearsal.play(script) }
 
   for number in u32(0)..=2 {
     expected: List<(Int, Text)> = if fate(moves, number, has_aircraft) is some(ending) {

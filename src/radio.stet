@@ -10,12 +10,8 @@ pub type Fault = crashed | garbled | no_answer | raised(message: Text)
 
 pub data Received { frame: Frame, reply: Reply }
 
-pub type Radio {}
-
-pub fn Radio.open() -> Radio { Radio {} }
-
-pub fn Radio.send_clearance(self, clearance: Clearance) -> Frame {
-  @with_second_try(() => match Encoder.pack_clearance(clearance) {
+pub fn send_clearance(clearance: Clearance) -> Frame {
+  with_second_try(() => match Encoder.pack_clearance(clearance) {
     :ok(frame) => frame
     :failed(error) => fail Fault.raised(error.message)
     :malformed => fail Fault.garbled
@@ -24,11 +20,11 @@ pub fn Radio.send_clearance(self, clearance: Clearance) -> Frame {
 }
 
 // Packs the pilot's reply, and unpacks it at the controller's end.
-pub fn Radio.send_reply(self, reply: Reply) -> Received {
+pub fn send_reply(reply: Reply) -> Received {
   // A reply arrives as it was sent, or not at all.
   claim if succeeds { result.reply == reply }
 
-  @with_second_try(() => {
+  with_second_try(() => {
     frame = match Encoder.pack_reply(reply) {
       :ok(packed) => packed
       :failed(error) => fail Fault.raised(error.message)
@@ -46,12 +42,12 @@ pub fn Radio.send_reply(self, reply: Reply) -> Received {
 }
 
 // A fault that the message didn't cause shouldn't change the lesson, so it's tried once more.
-fn Radio.with_second_try<R: Copy + Owned>(self, encode: concurrent fn() -> R fails Fault) -> R {
-  @try_once(encode) catch _ { @try_once(encode) }
+fn with_second_try<R: Copy + Owned>(encode: concurrent fn() -> R fails Fault) -> R {
+  try_once(encode) catch _ { try_once(encode) }
 }
 
 // Any fault may have left the library broken, so the next try starts afresh.
-fn Radio.try_once<R: Copy + Owned>(self, encode: concurrent fn() -> R fails Fault) -> R {
+fn try_once<R: Copy + Owned>(encode: concurrent fn() -> R fails Fault) -> R {
   contained(encode) catch fault {
     restart_encoder()
     fail fault

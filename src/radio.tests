@@ -28,46 +28,39 @@ AlwaysDecodes is Encoder {
   fn unpack_reply(self, _frame: [u8], _sent: Reply) -> Encoder.unpack_reply { :ok(@reply) }
 }
 
-test "a reply arrives as it was sent" (reply: Reply) {
-  expect Radio.open().send_reply(reply).reply == reply
-}
+test "a reply arrives as it was sent" (reply: Reply) { expect send_reply(reply).reply == reply }
 
 test "one fault doesn't lose a message" {
-  radio = Radio.open()
   Encoder.pack_clearance.answer_next(each(:timed_out, :malformed))
-  expect not radio.send_clearance(climb).is_empty()
+  expect not send_clearance(climb).is_empty()
 
   Encoder.unpack_reply.answer_next(:failed(glue.LibraryError { message: "IndexError" }))
-  expect radio.send_reply(unable).reply == unable
+  expect send_reply(unable).reply == unable
 }
 
 test "a second fault loses that message, and not the next" {
-  radio = Radio.open()
   (answer, fault) = each(
     (Encoder.pack_reply.timed_out, Fault.no_answer),
     (Encoder.pack_reply.malformed, Fault.garbled),
     (Encoder.pack_reply.failed(glue.LibraryError { message: "oops" }), Fault.raised("oops")),
   )
   for _ in 0..2 { Encoder.pack_reply.answer_next(answer) }
-  expect radio.send_reply(unable) fails fault
-  expect radio.send_reply(unable).reply == unable
+  expect send_reply(unable) fails fault
+  expect send_reply(unable).reply == unable
 }
 
 test "a crash loses only the message that causes it" {
   sim.allow_panics(2)
   with Encoder = CrashesOn13 {} {
-    radio = Radio.open()
-    expect radio.send_clearance(Clearance { number: 13, text: "CLIMB" }) fails Fault.crashed
-    expect not radio.send_clearance(climb).is_empty()
+    expect send_clearance(Clearance { number: 13, text: "CLIMB" }) fails Fault.crashed
+    expect not send_clearance(climb).is_empty()
   }
 }
 
 test "a reply that's decoded with another number or response never arrives" {
   sim.allow_panics(2)
   wrong = each(Reply { number: 1, response: :wilco }, Reply { number: 2, response: :unable })
-  with Encoder = AlwaysDecodes { reply: wrong } {
-    expect Radio.open().send_reply(unable) fails Fault.garbled
-  }
+  with Encoder = AlwaysDecodes { reply: wrong } { expect send_reply(unable) fails Fault.garbled }
 }
 
 // The claims about a session allow the radio to lose any message, so these say when it does.
@@ -100,8 +93,8 @@ test "a clearance is lost only if both tries fail" {
   }
 
   match attempts[attempts.size - 1].fault {
-    some(fault) => expect Radio.open().send_clearance(climb) fails fault
-    none => expect Radio.open().send_clearance(climb) == [7]
+    some(fault) => expect send_clearance(climb) fails fault
+    none => expect send_clearance(climb) == [7]
   }
 
   expect Encoder.pack_clearance.calls.size == attempts.size
@@ -131,8 +124,8 @@ test "a reply is lost only if both tries fail, in packing or in unpacking" {
   }
 
   match attempts[attempts.size - 1].fault {
-    some(fault) => expect Radio.open().send_reply(unable) fails fault
-    none => expect Radio.open().send_reply(unable) == Received { frame: [7], reply: unable }
+    some(fault) => expect send_reply(unable) fails fault
+    none => expect send_reply(unable) == Received { frame: [7], reply: unable }
   }
 
   expect Encoder.pack_reply.calls.size == attempts.size

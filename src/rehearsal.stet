@@ -7,12 +7,12 @@ import ./dialogues { Dialogues }
 import ./events { Transcript }
 import ./history { Entry, flown, follows, shown }
 import ./messages { Clearance, MessageNumber, Reply, disregard_word }
-import ./radio { Radio }
+import ./radio
 import ./rules
 import ./scenario { Scenario }
 
 // Returns the session's dialogues, which are all closed by then.
-pub fn play(script: Scenario, link: Radio) -> Dialogues {
+pub fn play(script: Scenario) -> Dialogues {
   // A clearance is only carried out on a WILCO in time, which is the last message shown so far.
   claim before Aircraft.carry_out(clearance) {
     any sent in 0..shown().size {
@@ -93,10 +93,10 @@ pub fn play(script: Scenario, link: Radio) -> Dialogues {
 
     spec before_message = session
     match step.message {
-      :controller(clearance) => send(edit session, link, step.at, clearance, script.windows)
-      :disregard(number) => withdraw(edit session, link, step.at, number)
-      :resend(number) => resend(edit session, link, step.at, number)
-      :pilot(reply) => receive(edit session, link, step.at, reply)
+      :controller(clearance) => send(edit session, step.at, clearance, script.windows)
+      :disregard(number) => withdraw(edit session, step.at, number)
+      :resend(number) => resend(edit session, step.at, number)
+      :pilot(reply) => receive(edit session, step.at, reply)
     }
 
     spec entry = shown()[index]
@@ -119,8 +119,8 @@ pub fn play(script: Scenario, link: Radio) -> Dialogues {
 
 // No message is shown as lost unless the radio has failed.
 spec fn only_radio_loses() -> Bool {
-  Radio.send_clearance failed _
-    or Radio.send_reply failed _
+  radio.send_clearance failed _
+    or radio.send_reply failed _
     or every entry in shown() { not entry.is_lost }
 }
 
@@ -206,18 +206,12 @@ spec fn none_overdue(session: Dialogues, now: Int) -> Bool {
   every _, known in session.by_number { known.status is :closed(_) or known.is_open_at(now) }
 }
 
-fn send(
-  edit session: Dialogues,
-  link: Radio,
-  now: Seconds,
-  clearance: Clearance,
-  windows: Windows,
-) {
+fn send(edit session: Dialogues, now: Seconds, clearance: Clearance, windows: Windows) {
   claim shown() == [
     Entry {
       at: now,
       message: :controller(clearance),
-      is_lost: Radio.send_clearance failed _,
+      is_lost: radio.send_clearance failed _,
       is_reuse: (old session).is_used(clearance.number),
     },
   ]
@@ -230,7 +224,7 @@ fn send(
     return
   }
 
-  frame = link.send_clearance(clearance) catch fault {
+  frame = radio.send_clearance(clearance) catch fault {
     // The number is used up, so that a reply to this clearance can't be taken for another's.
     session.add(Dialogue.not_sent(clearance, now, windows))
     Transcript.record(now, :clearance_lost(clearance, fault))
@@ -246,14 +240,14 @@ fn send(
   for older in replaced { Transcript.record(now, :replaced(older, clearance.number)) }
 }
 
-fn withdraw(edit session: Dialogues, link: Radio, now: Seconds, number: MessageNumber) {
+fn withdraw(edit session: Dialogues, now: Seconds, number: MessageNumber) {
   claim shown()
-    == [Entry { at: now, message: :disregard(number), is_lost: Radio.send_clearance failed _ }]
+    == [Entry { at: now, message: :disregard(number), is_lost: radio.send_clearance failed _ }]
   claim if none_overdue(old session, now) { took_in(old session, session, shown()[0]) }
 
   // The controller has withdrawn it, whether or not the pilot hears of it.
   effect = session.withdraw(now, number)
-  frame = link.send_clearance(Clearance { number, text: disregard_word }) catch fault {
+  frame = radio.send_clearance(Clearance { number, text: disregard_word }) catch fault {
     Transcript.record(now, :disregard_lost(number, fault, effect == :withdrawn))
     return
   }
@@ -262,9 +256,9 @@ fn withdraw(edit session: Dialogues, link: Radio, now: Seconds, number: MessageN
   Transcript.record(now, :disregarded(number, effect))
 }
 
-fn resend(edit session: Dialogues, link: Radio, now: Seconds, number: MessageNumber) {
+fn resend(edit session: Dialogues, now: Seconds, number: MessageNumber) {
   claim shown()
-    == [Entry { at: now, message: :resend(number), is_lost: Radio.send_clearance failed _ }]
+    == [Entry { at: now, message: :resend(number), is_lost: radio.send_clearance failed _ }]
   claim if none_overdue(old session, now) { took_in(old session, session, shown()[0]) }
 
   // It changes no dialogue but the one that it names, and none at all if that's closed.
@@ -275,17 +269,17 @@ fn resend(edit session: Dialogues, link: Radio, now: Seconds, number: MessageNum
   }
 
   // The radio is given the clearance of an open dialogue, and nothing else.
-  claim before Radio.send_clearance(_, clearance) {
+  claim before radio.send_clearance(clearance) {
     (old session).by_number.get(number) is some(known)
       and known.status is not :closed(_)
       and known.clearance == clearance
   }
 
-  claim if (old session).is_open_at(number, now) { Radio.send_clearance called }
+  claim if (old session).is_open_at(number, now) { radio.send_clearance called }
 
   // Nothing is packed for a RESEND that's ignored, and one that's lost changes nothing.
   if session.by_number.get(number) is some(known) and known.status is not :closed(_) {
-    frame = link.send_clearance(known.clearance) catch fault {
+    frame = radio.send_clearance(known.clearance) catch fault {
       Transcript.record(now, :resend_lost(number, fault))
       return
     }
@@ -296,7 +290,7 @@ fn resend(edit session: Dialogues, link: Radio, now: Seconds, number: MessageNum
   Transcript.record(now, :resent(number, session.resend(now, number)))
 }
 
-fn receive(edit session: Dialogues, link: Radio, now: Seconds, scripted: Reply) {
+fn receive(edit session: Dialogues, now: Seconds, scripted: Reply) {
   // Only a WILCO in its open window has a clearance carried out.
   claim before Aircraft.carry_out(clearance) {
     scripted.response is :wilco
@@ -311,11 +305,11 @@ fn receive(edit session: Dialogues, link: Radio, now: Seconds, scripted: Reply) 
   }
 
   claim shown()
-    == [Entry { at: now, message: :pilot(scripted), is_lost: Radio.send_reply failed _ }]
+    == [Entry { at: now, message: :pilot(scripted), is_lost: radio.send_reply failed _ }]
   claim if none_overdue(old session, now) { took_in(old session, session, shown()[0]) }
   claim flown() == to_fly(old session, shown()[0])
 
-  received = link.send_reply(scripted) catch fault {
+  received = radio.send_reply(scripted) catch fault {
     // The pilot has refused, whether or not the controller hears of it.
     closed_dialogue = scripted.response is :unable and session.answer(now, scripted) == :refused
     Transcript.record(now, :reply_lost(scripted, fault, closed_dialogue))

@@ -13,7 +13,7 @@ Recording is Transcript {
 
 with Transcript = Recording {}, Aircraft = SimulatedAircraft.new(), Encoder = KeepsProcess {}
 
-fn rehearse(lines: [Str]) -> Dialogues { play(scenario.parse(lines.join("\n")), Radio.open()) }
+fn rehearse(lines: [Str]) -> Dialogues { play(scenario.parse(lines.join("\n"))) }
 
 fn carried_out() -> List<Clearance> { Aircraft.carry_out.calls.map(call => call.args.clearance) }
 
