@@ -18,7 +18,7 @@ Build it with `stet build`, which needs Python 3.11 or later. Keep tmp/main.fore
     0:45 pilot 1 STANDBY
     2:30 pilot 1 WILCO
 
-Each message has a time in minutes and seconds, a speaker and a message number. The controller then gives the clearance, and the pilot gives WILCO, UNABLE or STANDBY. For silence, write no reply. Times can't go backward, and a line that starts with `#` is a comment. Comments need their own lines, so a `#` in a controller's message is a mistake unless a digit from 0 to 9 comes straight after it, as in `#2 IN SEQUENCE`. That scenario prints:
+Each message has a time in minutes and seconds, a speaker and a message number. The controller then gives the clearance, and the pilot gives WILCO, UNABLE or STANDBY. For silence, write no reply. Times can't go backward, and a line that starts with `#` is a comment. That scenario prints:
 
       0:00  #1   controller  CLIMB TO FL350 (reply before 1:00)
       0:20  #2   controller  TURN LEFT HEADING 270 (reply before 1:20)
@@ -31,8 +31,12 @@ Each message has a time in minutes and seconds, a speaker and a message number. 
     [ ] #2   timed out   TURN LEFT HEADING 270
     The aircraft carried out 1 of 2 clearances.
 
+Comments need their own lines, so a `#` in a controller's message is a mistake unless a digit from 0 to 9 comes straight after it, as in `#2 IN SEQUENCE`.
+
 ### Withdrawing
 `0:40 controller 1 DISREGARD`, with that word alone, isn't a clearance. It closes dialogue 1 as withdrawn, and is ignored if that's unknown or closed.
+
+If an earlier clearance has the same number, DISREGARD with any other text is a mistake, even `DISREGARD.` with a full stop. Under a new number, `DISREGARD THE ATIS` is a clearance.
 
 ### Resending
 `0:50 controller 1 RESEND`, with that word alone, isn't a clearance either. It sends the clearance of open dialogue 1 again, and gives the pilot a fresh response window:
@@ -41,8 +45,7 @@ Each message has a time in minutes and seconds, a speaker and a message number. 
 
 - It's still the same dialogue, and can be resent any number of times. A RESEND is ignored if the dialogue is unknown or closed.
 - A STANDBY's longer window still counts from the first send. With both a STANDBY and a RESEND, the later deadline counts, so neither costs the pilot time.
-
-If an earlier clearance has the same number, any other message with the word DISREGARD or RESEND is a mistake, even `DISREGARD.` with a full stop. Under a new number, `DISREGARD THE ATIS` is a clearance.
+- As with DISREGARD, RESEND with any other text is a mistake if an earlier clearance has the same number.
 
 ### The aircraft
 A line such as `aircraft FL310 090 280` gives the starting level, heading and speed. It's optional, and comes at most once, before the first message. The rest of this section only applies to scenarios that have it.
@@ -115,7 +118,7 @@ The proofs cover the dialogues, what the aircraft is told to do, and which messa
 **Checked on every call:** a decoded reply has the message number and the response that the pilot sent. Nothing unpacks a clearance's frame, so a wrong one would go unnoticed.
 
 **Only tested:**
-- Reading scenarios, including what each clearance's parts set, and that the aircraft starts from the `aircraft` line.
+- Reading scenarios, including which lines are mistakes, what each clearance's parts set, and that the aircraft starts from the `aircraft` line.
 - All that's printed: the notes and their deadlines, the CARRIES OUT, REPLACED BY and NOW lines, and the summary with its marks.
 - The exit code.
 - The Python library, and that it's given the right number and text to pack.
