@@ -1,17 +1,9 @@
-#!/bin/sh
-# Runs a copy of the built program whose encoding library is faulty, and really ends its process.
-set -eu
+#!/usr/bin/env python3
+"""Crashes, garbling and slow answers in one session each cost their own message at most."""
 
-cp -RL "$PROGRAM" faulty
-cp -RL "$PROGRAM.foreign" faulty.foreign
-library=$(ls faulty.foreign/*/project/datalink_codec.py)
-rm -rf "$(dirname "$library")/__pycache__"
-cat >> "$library" <<'END'
+from faulty_library import CRASH_REPORT, play
 
-
-import os
-import time
-
+FAULTS = """
 _frames_packed = 0
 
 
@@ -21,7 +13,7 @@ class Session(Session):
         _frames_packed += 1
         # A process dies on its fourth frame, whatever that is, and on any frame with odd text.
         if _frames_packed == 4 or b"ODD" in payload:
-            os._exit(70)
+            crash()
         if b"SLOW" in payload:
             time.sleep(6)
         return super()._pack(kind, number, payload)
@@ -29,9 +21,9 @@ class Session(Session):
     def unpack_reply(self, frame):
         number, response = super().unpack_reply(frame)
         return number, "WILCO" if number == 4 else response
-END
+"""
 
-cat > scenario <<END
+SCENARIO = """\
 0:00 controller 1 CLIMB
 0:01 controller 2 TURN
 0:02 pilot 1 STANDBY
@@ -43,9 +35,9 @@ cat > scenario <<END
 0:08 pilot 4 UNABLE
 0:09 controller 5 SLOW
 2:00 pilot 1 WILCO
-END
+"""
 
-cat > expected <<END
+TRANSCRIPT = """\
   0:00  #1   controller  CLIMB (reply before 1:00)
   0:01  #2   controller  TURN (reply before 1:01)
   0:02  #1   pilot       STANDBY (reply before 3:00)
@@ -65,13 +57,11 @@ cat > expected <<END
 [ ] #4   refused     DESCEND
 [ ] #5   not sent    SLOW
 The aircraft carried out 1 of 5 clearances.
-END
+"""
 
-code=0
-./faulty scenario > out 2> err || code=$?
-diff expected out
-test "$code" = 1
-test "$(tail -n 1 err)" = "datalink: messages lost in the encoder: 3"
+run = play(SCENARIO, FAULTS)
+assert (run.code, run.output) == (1, TRANSCRIPT), run
+assert run.log.splitlines()[-1] == "datalink: messages lost in the encoder: 3", run
 
 # Message 3 crashed it twice, and a fourth frame did at 0:03 and 0:08.
-test "$(grep -c 'exited with code 70' err)" = 4
+assert run.log.count(CRASH_REPORT) == 4, run
