@@ -1,6 +1,14 @@
 """Runs copies of the built program whose encoding library has faults. The other scripts import this.
 
 A Stet test fails if the library's process ends during a call, so real faults are tried by scripts.
+Between them they guard the rule that a fault costs at most its own message. A new one belongs in:
+
+    survives_each_fault_in_each_call.py   if it's a new way for packing or unpacking to go wrong
+    survives_crash_at_each_point.py       if it's a new place to crash, or a new kind of message
+    survives_stuck_process.py             if it's a hang in loading, or one that blocks other calls
+    survives_restarting_the_library.py    if it's a library that's hard to start a second time
+    survives_faults_outside_messages.py   if it comes before the first message or after the last
+    survives_mixed_faults.py              if it only shows when several faults share a session
 """
 
 import contextlib
@@ -11,11 +19,11 @@ import tempfile
 from dataclasses import dataclass
 from pathlib import Path
 
-# The runtime writes a line like these to standard error whenever the library's process ends.
+# Stet's runtime logs how each process of the library ends. These are for `crash` and for a hang.
 CRASH_REPORT = "exited with code 70"
 KILL_REPORT = "killed"
 
-# This goes between the working library and its faults, which can call these functions.
+# This goes between the working library and its faults, which can use all that it defines.
 _TOOLS = '''
 
 import os

@@ -1,14 +1,13 @@
 #!/usr/bin/env python3
-"""Really ends the library's process at each point of each message, in a copy of the built program.
+"""Really ends the library's process at each point of each message.
 
 One crash has to leave the session as it is without any. Two in a row may cost that message, and
 nothing else.
 """
 
-import os
-import shutil
-import subprocess
-from pathlib import Path
+from concurrent.futures import ThreadPoolExecutor
+
+import faulty_library
 
 # Each kind of dialogue is open at some crash. A message is named by its number and its words.
 SCENARIO = [
@@ -28,23 +27,14 @@ SCENARIO = [
     "2:00 pilot 1 WILCO",
 ]
 
-CRASH_REPORT = "exited with code 70"
-
-# This goes at the end of the library. The sandbox lets it save nothing, so a process learns its
-# place in the plan by counting the crashes that the program has reported.
-FAULTS = f"""
-
-import os
-from pathlib import Path
-
-_here = Path(__file__).parent
-_crashes = (_here / "stderr").read_text().count({CRASH_REPORT!r})
-_fatal_points = (_here / "plan").read_text().splitlines()[_crashes:][:1]
+# The run's nth crash comes at the nth point of PLAN.
+FAULTS = """
+_crashes = faults_so_far()
 
 
 def _reach(point):
-    if point in _fatal_points:
-        os._exit(70)
+    if point in PLAN[_crashes:][:1]:
+        crash()
 
 
 _reach("load")
@@ -57,45 +47,29 @@ class Session(Session):
         self._packed = set()
 
     def pack_clearance(self, number, text):
-        _reach(f"pack {{number}} {{text}}")
+        _reach(f"pack {number} {text}")
         # A RESEND looks like its clearance, which an earlier process may have packed.
         if number in self._packed or _crashes:
-            _reach(f"pack {{number}} RESEND")
+            _reach(f"pack {number} RESEND")
         self._packed.add(number)
         return super().pack_clearance(number, text)
 
     def pack_reply(self, number, response):
-        _reach(f"pack {{number}} {{response}}")
+        _reach(f"pack {number} {response}")
         return super().pack_reply(number, response)
 
     def unpack_reply(self, frame):
         number, response = super().unpack_reply(frame)
-        _reach(f"unpack {{number}} {{response}}")
+        _reach(f"unpack {number} {response}")
         return number, response
 """
 
-shutil.copy(os.environ["PROGRAM"], "faulty")
-shutil.copytree(os.environ["PROGRAM"] + ".foreign", "faulty.foreign")
-[library] = Path("faulty.foreign").glob("*/project/datalink_codec.py")
-shutil.rmtree(library.with_name("__pycache__"), ignore_errors=True)
-library.write_text(library.read_text() + FAULTS)
-
 
 def play(lines, plan=()):
-    """Returns the exit code and the output. The nth process dies at the plan's nth point."""
-    library.with_name("plan").write_text("\n".join(plan))
-    log = library.with_name("stderr")
-    with log.open("w") as stderr:
-        run = subprocess.run(
-            ["./faulty", "-"],
-            input="\n".join(lines),
-            stdout=subprocess.PIPE,
-            stderr=stderr,
-            text=True,
-            timeout=60,
-        )
-    assert log.read_text().count(CRASH_REPORT) == len(plan), f"{plan}:\n{log.read_text()}"
-    return run.returncode, run.stdout
+    """Returns the exit code and the output, and checks that each planned crash happened."""
+    run = faulty_library.play("\n".join(lines), f"PLAN = {plan!r}\n{FAULTS}")
+    assert run.log.count(faulty_library.CRASH_REPORT) == len(plan), f"{plan} {run}"
+    return run.code, run.output
 
 
 def points_of(line):
@@ -141,18 +115,23 @@ def check(plan, expected):
 undisturbed = play(SCENARIO)
 assert undisturbed[0] == 0 and undisturbed[1].endswith("carried out 2 of 5 clearances.\n")
 
-for index, line in enumerate(SCENARIO):
-    lost = with_loss_of(index)
+
+def check_crashes_on(index):
+    points, lost = points_of(SCENARIO[index]), with_loss_of(index)
     # The session is opened for the first message, and again after each crash.
-    for first in points_of(line) + (["open"] if index == 0 else []):
+    for first in points + (["open"] if index == 0 else []):
         check([first], undisturbed)
-        for second in points_of(line) + ["open"]:
+        for second in points + ["open"]:
             check([first, second], lost)
 
         # Each of the restart's three calls loads the library, and then the second try does.
         for loads in range(1, 4):
             check([first] + ["load"] * loads, undisturbed)
         check([first] + ["load"] * 4, lost)
+
+
+with ThreadPoolExecutor(2) as pool:
+    list(pool.map(check_crashes_on, range(len(SCENARIO))))
 
 # Crashes don't add up: each message gets its own second try.
 check([points_of(line)[-1] for line in SCENARIO], undisturbed)

@@ -2,15 +2,13 @@
 """Has each kind of fault, at each call of the library, leave it broken for good.
 
 That may cost the message that caused it, and no other. The damage is the process's, so it stands for
-any that a fault could leave there. It runs a copy of the built program.
+any that a fault could leave there.
 """
 
-import os
 import re
-import shutil
-import subprocess
 from concurrent.futures import ThreadPoolExecutor
-from pathlib import Path
+
+from faulty_library import play
 
 # What the transcript says of each fault.
 FAULTS = {
@@ -39,34 +37,17 @@ CASES = [
     if (call, fault) != ("pack_clearance", "garble")
 ]
 
-# This goes at the end of the library. A message's number picks its case.
-BREAKAGE = f"""
-
-import os
-import sys
-import time
-from pathlib import Path
-
-_CASES = dict(enumerate({CASES!r}, 10))
-
-
+# Message 10 meets the fault that CASE gives.
+BREAKAGE = """
 class Session(Session):
     def _answer(self, call, number, right, garbled):
         if "IS_BROKEN" in os.environ:
             raise RuntimeError("an earlier fault broke the library")
-        faulty_call, fault, is_once = _CASES.get(number, (None, None, None))
-        if call != faulty_call:
+        faulty_call, fault, is_once = CASE
+        if (call, number) != (faulty_call, 10) or (is_once and faults_so_far() > 0):
             return right
 
-        # The sandbox lets it save nothing, so it looks for an earlier fault in the program's log.
-        log = Path(__file__).with_name(f"stderr{{number}}")
-        if is_once and "IS_BROKEN" in log.read_text():
-            return right
-
-        print("IS_BROKEN", file=sys.stderr, flush=True)
-        while "IS_BROKEN" not in log.read_text():
-            time.sleep(0.01)
-
+        count_fault()
         os.environ["IS_BROKEN"] = "yes"
         match fault:
             case "raise":
@@ -93,20 +74,17 @@ class Session(Session):
         return self._answer("unpack_reply", right[0], right, (1, "WILCO"))
 """
 
-shutil.copy(os.environ["PROGRAM"], "faulty")
-shutil.copytree(os.environ["PROGRAM"] + ".foreign", "faulty.foreign")
-[library] = Path("faulty.foreign").glob("*/project/datalink_codec.py")
-shutil.rmtree(library.with_name("__pycache__"), ignore_errors=True)
-library.write_text(library.read_text() + BREAKAGE)
+# Stet's runtime logs this if main returns while a call of the library is still running. Today main
+# quits without waiting, so this can only be seen if that changes.
+LEFT_RUNNING_REPORT = "still busy"
 
 
 def problem_with(case):
     call, fault, is_once = case
-    number = 10 + CASES.index(case)
     scenario = [
         "0:00 controller 1 CLIMB",
-        f"0:01 controller {number} TURN",
-        f"0:02 pilot {number} STANDBY",
+        "0:01 controller 10 TURN",
+        "0:02 pilot 10 STANDBY",
         "0:03 pilot 1 WILCO",
         "0:04 controller 2 DESCEND",
     ]
@@ -127,20 +105,11 @@ def problem_with(case):
             # The same try goes on to unpack the frame, with the library broken.
             notes[2] = "lost: the encoder raised RuntimeError: an earlier fault broke the library"
 
-    log = library.with_name(f"stderr{number}")
-    with log.open("w") as stderr:
-        run = subprocess.run(
-            ["./faulty", "-"],
-            input="\n".join(scenario),
-            stdout=subprocess.PIPE,
-            stderr=stderr,
-            text=True,
-            timeout=60,
-        )
-    shown = re.findall(r"\((.*)\)$", run.stdout, re.MULTILINE)
-    if (run.returncode, shown) != (0 if is_once else 1, notes):
-        return f"{case} exited with {run.returncode}:\n{run.stdout}"
-    if "still busy" in log.read_text():
+    run = play("\n".join(scenario), f"CASE = {case!r}\n{BREAKAGE}")
+    shown = re.findall(r"\((.*)\)$", run.output, re.MULTILINE)
+    if (run.code, shown) != (0 if is_once else 1, notes):
+        return f"{case} {run}"
+    if LEFT_RUNNING_REPORT in run.log:
         return f"{case} left a call running"
     return None
 

@@ -1,13 +1,10 @@
 #!/usr/bin/env python3
-"""Has libraries that work at the program's start refuse one clearance, in a copy of the program.
+"""Has libraries that are hard to start again refuse one clearance, which restarts them.
 
-Each has to work as well afterwards, so only that clearance is lost.
+Each has to work as well afterwards as at the program's start, so only that clearance is lost.
 """
 
-import os
-import shutil
-import subprocess
-from pathlib import Path
+from faulty_library import play
 
 SCENARIO = """\
 0:00 controller 1 CLIMB TO FL350
@@ -56,30 +53,20 @@ class Session(Session):
 """
 
 
-# Each of these goes at the end of a library.
 LIBRARIES = {
     "signal handler": set_up_by("import signal; signal.signal(signal.SIGINT, signal.SIG_IGN)"),
     "event loop": set_up_by("import asyncio; asyncio.get_event_loop()"),
     "start method": set_up_by("import multiprocessing; multiprocessing.set_start_method('spawn')"),
     # That's longer than a message may take, but within the limit for loading.
-    "slow load": set_up_by("import time; time.sleep(5.5)"),
+    "slow load": set_up_by("time.sleep(5.5)"),
     "own flag": with_flag_in("globals()"),
     "imported flag": with_flag_in("vars(zlib)"),
 }
 
-shutil.copy(os.environ["PROGRAM"], "faulty")
-shutil.copytree(os.environ["PROGRAM"] + ".foreign", "faulty.foreign")
-[library] = Path("faulty.foreign").glob("*/project/datalink_codec.py")
-shutil.rmtree(library.with_name("__pycache__"), ignore_errors=True)
-working = library.read_text()
-
 problems = []
 for name, code in LIBRARIES.items():
-    library.write_text(working + code)
-    run = subprocess.run(
-        ["./faulty", "-"], input=SCENARIO, capture_output=True, text=True, timeout=90
-    )
-    if (run.returncode, run.stdout) != (1, TRANSCRIPT):
-        problems.append(f"{name}: exited with {run.returncode}:\n{run.stdout}")
+    run = play(SCENARIO, code, timeout=90)
+    if (run.code, run.output) != (1, TRANSCRIPT):
+        problems.append(f"{name}: {run}")
 
 assert not problems, "\n".join(problems)

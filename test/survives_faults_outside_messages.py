@@ -1,21 +1,22 @@
 #!/usr/bin/env python3
-"""Has the library's process fail while it has no message, in copies of the built program.
+"""Has the library's process fail while it has no message.
 
 No message is lost, so each run has to give the whole transcript and exit with 0.
 """
 
 import contextlib
 import os
-import shutil
 import signal
 import subprocess
 import time
 from pathlib import Path
 from subprocess import PIPE
 
+from faulty_library import faulty_copy
+
 SCENARIO = b"0:00 controller 1 CLIMB\n0:10 pilot 1 WILCO\n"
 
-# Each of these goes at the end of a library.
+# Each of these is a library that misbehaves as its process ends.
 BAD_ENDINGS = {
     "hangs": "Session.__del__ = lambda self, sleep=time.sleep: sleep(600)",
     "spins": "atexit.register(re.match, '(a*)*b', 'a' * 40)",
@@ -101,19 +102,14 @@ for line in [b"[ ] #0", b"The aircraft carried out"] * 5:
     finish(f"killed at {line}", run, long_transcript, output)
 
 for name, ending in BAD_ENDINGS.items():
-    shutil.copy(os.environ["PROGRAM"], name)
-    shutil.copytree(os.environ["PROGRAM"] + ".foreign", f"{name}.foreign")
-    [source] = Path(f"{name}.foreign").glob("*/project/datalink_codec.py")
-    shutil.rmtree(source.with_name("__pycache__"), ignore_errors=True)
-    source.write_text(f"{source.read_text()}\nimport atexit, os, threading, time\n{ending}\n")
+    with faulty_copy(f"import atexit, threading\n{ending}\n") as (program, _log):
+        run, library = start(program)
+        give(run, SCENARIO)
+        finish(name, run, transcript)
 
-    run, library = start(f"./{name}")
-    give(run, SCENARIO)
-    finish(name, run, transcript)
-
-    give_up = time.monotonic() + 15
-    while is_running(library):
-        assert time.monotonic() < give_up, f"{name}: the library's process was left running"
-        time.sleep(0.01)
+        give_up = time.monotonic() + 15
+        while is_running(library):
+            assert time.monotonic() < give_up, f"{name}: the library's process was left running"
+            time.sleep(0.01)
 
 assert not problems, "\n".join(problems)
