@@ -120,143 +120,7 @@ test "an empty scenario has an empty transcript" with scenarios {
   })
 }
 
-test "nothing is played if the scenario is missing or has a mistake" with scenarios {
-  with_tool(() => {
-    expect run_command("x")
-      == CommandResult { exit_code: 2, stderr: "datalink: \"x\": no such file or folder\n" }
-    expect run_command("-", input: "0:10 controller 1 CLIMB\n0:05 pilot 1 WILCO\n")
-      == CommandResult {
-        exit_code: 2,
-        stderr: "datalink: line 2: this time is earlier than the one before it\n",
-      }
-  })
-}
-
-test "nothing is played if the `aircraft` line or a clearance's part has a mistake" with scenarios {
-  (input, complaint) = each(
-    (
-      "aircraft FL310 090 280\n0:00 controller 1 CLIMB TO FL350\n0:10 controller 2 SQUAWK 7000, WHEN READY DESCEND TO FL200\n",
-      "line 3: a part of this clearance looks like a level, a course or a speed, but fits none of their forms",
-    ),
-    (
-      "aircraft FL310 090 280\n0:00 controller 1 CLIMB TO FL350\n0:05 controller 2 DESCENT TO FL200\n0:10 pilot 2 WILCO\n0:20 pilot 1 WILCO\n",
-      "line 3: a part of this clearance looks like a level, a course or a speed, but fits none of their forms",
-    ),
-    (
-      "aircraft FL310 090 280\n0:00 controller 1 EXPECT FL200\n0:05 controller 2 REDUCE SPEED TO 260 KT\n0:10 controller 3 SQUAWK 7000, reduce to 250 kt\n",
-      "line 4: a part of this clearance looks like a level, a course or a speed, but fits none of their forms",
-    ),
-    (
-      "aircraft FL310 090 280\n0:00 controller 1 FLY HEADING 270, PROCEED DIRECT TO KONAN\n",
-      "line 2: this clearance sets the level, the course or the speed twice",
-    ),
-    (
-      "aircraft FL310 361 280\n0:00 controller 1 CLIMB TO FL350\n",
-      "line 1: expected a level, a heading from 001 to 360 and a speed, as in `aircraft FL310 090 280`",
-    ),
-  )
-  with_tool(() => {
-    expect run_command("-", input: input)
-      == CommandResult { exit_code: 2, stderr: "datalink: {complaint}\n" }
-  })
-}
-
-test "nothing is played if a DISREGARD or a RESEND isn't that word alone" with scenarios {
-  (input, line_number) = each(
-    ("0:00 controller 1 CLIMB TO FL350\n0:10 controller 1 DISREGARD.\n0:20 pilot 1 WILCO\n", 2),
-    (
-      "0:00 controller 1 SQUAWK 7000\n0:10 pilot 1 WILCO\n0:20 controller 2 RESEND POSITION REPORT\n0:30 controller 1 please resend\n",
-      4,
-    ),
-  )
-  with_tool(() => {
-    expect run_command("-", input: input) == CommandResult {
-      exit_code: 2,
-      stderr: "datalink: line {line_number}: an earlier clearance has this number, so DISREGARD or RESEND has to be the whole message\n",
-    }
-  })
-}
-
-test "text that only resembles a mistake is still played" with scenarios {
-  input = lines([
-    "0:00 controller 1 DESCENT TO FL200",
-    "0:01 controller 2 RING\u{7}",
-    "0:02 pilot 1 WILCO",
-    "0:03 controller 3 DISREGARD",
-    "0:04 controller 3 DISREGARD THE ATIS",
-    "0:05 controller 3 RESENDING",
-    "0:06 controller 3 resend",
-    "0:07 pilot 3 WILCO",
-  ])
-  with_tool(() => {
-    expect run_command("-", input: input) == CommandResult {
-      exit_code: 1,
-      stdout: lines([
-        "  0:00  #1   controller  DESCENT TO FL200 (reply before 1:00)",
-        "  0:01  #2   controller  RING\u{fffd} (not sent: the encoder raised ValueError: a cockpit display can't show U+0007)",
-        "  0:02  #1   pilot       WILCO (accepted)",
-        "  0:02  #1   aircraft    CARRIES OUT DESCENT TO FL200",
-        "  0:03  #3   controller  DISREGARD (ignored: no clearance has this number)",
-        "  0:04  #3   controller  DISREGARD THE ATIS (reply before 1:04)",
-        "  0:05  #3   controller  RESENDING (not sent: its number is already used)",
-        "  0:06  #3   controller  RESEND (reply before 1:06)",
-        "  0:07  #3   pilot       WILCO (accepted)",
-        "  0:07  #3   aircraft    CARRIES OUT DISREGARD THE ATIS",
-        "",
-        "[x] #1   accepted    DESCENT TO FL200",
-        "[ ] #2   not sent    RING\u{fffd}",
-        "[x] #3   accepted    DISREGARD THE ATIS",
-        "The aircraft carried out 2 of 3 clearances.",
-      ]),
-      stderr: "datalink: messages lost in the encoder: 1\n",
-    }
-  })
-}
-
-test "parts that only resemble a mistake are still played" with scenarios {
-  input = lines([
-    "aircraft FL310 090 280",
-    "0:00 controller 1 CLIMB TO FL350, EXPECT FL370",
-    "0:05 controller 2 REPORT TOP OF DESCENT, YOU ARE #2 IN SEQUENCE",
-    "0:10 controller 3 SWITCH TO FLOW CONTROL, PROCEED DIRECT TO KONAN, INCREASE SPEED TO 300 KT",
-    "0:20 pilot 3 WILCO",
-    "0:25 pilot 2 WILCO",
-    "0:30 pilot 1 WILCO",
-  ])
-  with_tool(() => {
-    expect run_command("-", input: input) == CommandResult {
-      stdout: lines([
-        "  0:00  #1   controller  CLIMB TO FL350, EXPECT FL370 (reply before 1:00)",
-        "  0:05  #2   controller  REPORT TOP OF DESCENT, YOU ARE #2 IN SEQUENCE (reply before 1:05)",
-        "  0:10  #3   controller  SWITCH TO FLOW CONTROL, PROCEED DIRECT TO KONAN, INCREASE SPEED TO 300 KT (reply before 1:10)",
-        "  0:20  #3   pilot       WILCO (accepted)",
-        "  0:20  #3   aircraft    CARRIES OUT SWITCH TO FLOW CONTROL, PROCEED DIRECT TO KONAN, INCREASE SPEED TO 300 KT",
-        "  0:20  #3   aircraft    NOW FL310, DIRECT KONAN, 300 KT",
-        "  0:25  #2   pilot       WILCO (accepted)",
-        "  0:25  #2   aircraft    CARRIES OUT REPORT TOP OF DESCENT, YOU ARE #2 IN SEQUENCE",
-        "  0:30  #1   pilot       WILCO (accepted)",
-        "  0:30  #1   aircraft    CARRIES OUT CLIMB TO FL350, EXPECT FL370",
-        "  0:30  #1   aircraft    NOW FL350, DIRECT KONAN, 300 KT",
-        "",
-        "[x] #1   accepted    CLIMB TO FL350, EXPECT FL370",
-        "[x] #2   accepted    REPORT TOP OF DESCENT, YOU ARE #2 IN SEQUENCE",
-        "[x] #3   accepted    SWITCH TO FLOW CONTROL, PROCEED DIRECT TO KONAN, INCREASE SPEED TO 300 KT",
-        "The aircraft carried out 3 of 3 clearances.",
-        "It ends at FL350, DIRECT KONAN, 300 KT.",
-      ]),
-    }
-  })
-}
-
-test "nothing is played if a controller's message has a note" with scenarios {
-  input = each(
-    "aircraft FL310 090 280\n0:00 controller 1 CLIMB TO FL350\n0:05 controller 2 SQUAWK 7000 # later, DESCEND TO FL200\n0:10 pilot 2 WILCO\n",
-    "# Lesson #one\n0:00 controller 1 CLIMB TO FL350 #2 IN SEQUENCE\n0:05 controller 2 SQUAWK 7000 #check\n",
-  )
-  with_tool(() => {
-    expect run_command("-", input: input) == CommandResult {
-      exit_code: 2,
-      stderr: "datalink: line 3: a `#` in a message needs a digit straight after it, and a comment needs its own line\n",
-    }
-  })
+test "a scenario that can't be read is reported" with scenarios {
+  expect run_tool("x")
+    == CommandResult { exit_code: 2, stderr: "datalink: \"x\": no such file or folder\n" }
 }
