@@ -1,6 +1,6 @@
 // These tests call the real Python library.
 import codec
-import ./encoder_helpers { restart_frame_counter }
+import ./encoder_helpers { start_new_process }
 import ./messages { Response }
 
 fn frame_of(reply: Reply) -> Frame {
@@ -9,7 +9,7 @@ fn frame_of(reply: Reply) -> Frame {
 }
 
 test "frames have the documented layout, and the session counts them" {
-  restart_frame_counter()
+  start_new_process()
   expect Encoder.pack_clearance(Clearance { number: 7, text: "CLIMB" }) is :ok(frame)
     and codec.hex(frame) == "00000000000007434c494d420a0f9470"
   expect codec.hex(frame_of(Reply { number: 7, response: :unable })) == "02000100000007a9f77244"

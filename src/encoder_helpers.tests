@@ -14,5 +14,10 @@ pub KeepsProcess is Encoder {
   fn load(self) -> Encoder.load { :ok }
 }
 
-// Gives the rest of a test a new process, as a real run has.
-pub fn restart_frame_counter() { _ = sim.in_own_run(() => []) }
+// Gives the rest of a test a new process of the library, as a real run has. Otherwise a test sees
+// what earlier ones left there, such as the count of frames.
+pub fn start_new_process() {
+  // The simulator starts every foreign library anew after a run. That's all that's wanted here, so
+  // this run does nothing. The test's lines above this call are run twice.
+  _ = sim.in_own_run(() => [])
+}

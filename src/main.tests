@@ -1,7 +1,7 @@
 // These tests run the real main, and the real Python library, on a simulated machine. So do those
 // in command/, which has a file for each other subject and uses the helpers here.
 import server/scenarios { CommandResult, run_command }
-import ./encoder_helpers { KeepsProcess, restart_frame_counter }
+import ./encoder_helpers { KeepsProcess, start_new_process }
 
 const lesson: [u8] = embed "../scenarios/lesson.txt"
 
@@ -22,7 +22,7 @@ pub fn run_tool(arguments: Str, input: Str = "", lesson_file: [u8] = []) -> Comm
 pub fn play(script: Str) -> CommandResult { run_tool("-", input: "{script}\n") }
 
 pub fn play_with_frames(script: Str) -> CommandResult {
-  restart_frame_counter()
+  start_new_process()
   run_tool("--frames -", input: "{script}\n")
 }
 

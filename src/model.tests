@@ -3,7 +3,7 @@
 import ./aircraft { Aircraft, SimulatedAircraft }
 import ./encoder { Encoder }
 import ./encoder_helpers { KeepsProcess }
-import ./events { Event, Transcript }
+import ./events { Event, Recording, Transcript }
 import ./flight { Flight }
 import ./messages { Reply, Response }
 import ./rehearsal
@@ -146,12 +146,6 @@ fn arrange_trouble(moves: [Move], has_aircraft: Bool) {
       if move.trouble is not :fails_twice { Encoder.pack_clearance.answer_next(:ok([])) }
     }
   }
-}
-
-type Recording { entries: List<(Int, Event)> = [] }
-
-Recording is Transcript {
-  fn record(edit self, at: Int, event: Event) { @entries.push((at, event)) }
 }
 
 // Returns every entry that ends the dialogue with this number.

@@ -2,14 +2,8 @@ import glue
 import ./aircraft { SimulatedAircraft }
 import ./encoder { Encoder }
 import ./encoder_helpers { KeepsProcess }
-import ./events { Event }
+import ./events { Event, Recording }
 import ./messages { MessageNumber }
-
-type Recording { entries: List<(Int, Event)> = [] }
-
-Recording is Transcript {
-  fn record(edit self, at: Int, event: Event) { @entries.push((at, event)) }
-}
 
 with Transcript = Recording {}, Aircraft = SimulatedAircraft.new(), Encoder = KeepsProcess {}
 
