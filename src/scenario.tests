@@ -1,3 +1,5 @@
+// A whole file.
+
 const sample = """
   # A slow pilot.
   windows 0:30 2:00
@@ -22,11 +24,6 @@ test "an empty scenario has the usual windows" {
   expect parse("") == Scenario { windows: Windows { normal: 60, standby: 180 }, steps: [] }
 }
 
-test "case, spacing and a Windows editor's marks don't matter" {
-  expect parse("\u{feff}0:00\tController  1  Turn   left\r\n  0:01 PILOT 1 Wilco \r\n")
-    == parse("0:00 controller 1 Turn left\n0:01 pilot 1 WILCO")
-}
-
 test "a mistake is reported with its line" {
   (line, problem) = each(
     ("soon pilot 1 WILCO", Problem.bad_time),
@@ -47,18 +44,6 @@ test "a mistake is reported with its line" {
   expect parse("0:10 controller 1 CLIMB\n\n{line}\n") fails InvalidLine { line_number: 3, problem }
 }
 
-test "windows that make no sense are refused" {
-  (text, problem) = each(
-    ("\nwindows 1:00", Problem.bad_windows),
-    ("\nwindows 60 180", Problem.bad_time),
-    ("\nwindows 0:00 1:00", Problem.empty_window),
-    ("\nwindows 1:00 1:00", Problem.short_standby),
-    ("\nwindows 3:00 1:00", Problem.short_standby),
-    ("windows 1:00 3:00\nwindows 1:00 3:00", Problem.misplaced_windows),
-  )
-  expect parse(text) fails InvalidLine { line_number: 2, problem }
-}
-
 expect parse([0xff]) fails InvalidLine { line_number: 1, problem: :not_utf8 }
 
 test "a damaged file is read or refused, and never panics" (position: u16, new_byte: u8?) {
@@ -68,6 +53,8 @@ test "a damaged file is read or refused, and never panics" (position: u16, new_b
   scenario = parse(file) catch InvalidLine(_) { return }
   expect scenario.steps.map(step => step.at).is_sorted()
 }
+
+// Lines, and the spaces in them.
 
 // All that Unicode says must end a line.
 table LineEnd         | characters: Str {
@@ -79,6 +66,11 @@ table LineEnd         | characters: Str {
   next_line           | "\u{85}"
   line_separator      | "\u{2028}"
   paragraph_separator | "\u{2029}"
+}
+
+test "case, spacing and a Windows editor's marks don't matter" {
+  expect parse("\u{feff}0:00\tController  1  Turn   left\r\n  0:01 PILOT 1 Wilco \r\n")
+    == parse("0:00 controller 1 Turn left\n0:01 pilot 1 WILCO")
 }
 
 // The claims about a session start from what was read, so a misread line would get past them all.
@@ -117,13 +109,18 @@ test "a line that ends with a carriage return alone doesn't swallow the next" {
     == parse("0:00 controller 1 CLIMB\n0:10 pilot 1 UNABLE\n")
 }
 
-test "only the word DISREGARD by itself withdraws" {
-  expect parse("0:00 controller 1  {each("DISREGARD", "disRegard")} ").steps
-    == [Step { at: 0, message: :disregard(1) }]
+// The `windows` and `aircraft` lines.
 
-  text = each("DISREGARD THE ATIS", "DISREGARD,", "DISREGARDED")
-  expect parse("0:00 controller 1 {text}").steps
-    == [Step { at: 0, message: :controller(Clearance { number: 1, text }) }]
+test "windows that make no sense are refused" {
+  (text, problem) = each(
+    ("\nwindows 1:00", Problem.bad_windows),
+    ("\nwindows 60 180", Problem.bad_time),
+    ("\nwindows 0:00 1:00", Problem.empty_window),
+    ("\nwindows 1:00 1:00", Problem.short_standby),
+    ("\nwindows 3:00 1:00", Problem.short_standby),
+    ("windows 1:00 3:00\nwindows 1:00 3:00", Problem.misplaced_windows),
+  )
+  expect parse(text) fails InvalidLine { line_number: 2, problem }
 }
 
 test "an `aircraft` line gives the start, before or after the windows" {
@@ -158,13 +155,25 @@ test "a clearance only sets something in a scenario with an `aircraft` line" {
     == :controller(Clearance { ..climb, changes: Changes { level: 350 } })
 }
 
-test "only the word RESEND by itself resends" {
-  expect parse("0:00 controller 1  {each("RESEND", "reSend")} ").steps
-    == [Step { at: 0, message: :resend(1) }]
+// DISREGARD and RESEND.
 
-  text = each("RESEND POSITION REPORT", "RESEND,", "RESENDING")
-  expect parse("0:00 controller 1 {text}").steps
-    == [Step { at: 0, message: :controller(Clearance { number: 1, text }) }]
+test "only the word DISREGARD or RESEND by itself withdraws or resends" {
+  (message, alone, in_other_text) = each(
+    (
+      Message.disregard(1),
+      ["DISREGARD", "disRegard"],
+      ["DISREGARD THE ATIS", "DISREGARD,", "DISREGARDED"],
+    ),
+    (Message.resend(1), ["RESEND", "reSend"], ["RESEND POSITION REPORT", "RESEND,", "RESENDING"]),
+  )
+  for word in alone {
+    expect parse("0:00 controller 1  {word} ").steps == [Step { at: 0, message }]
+  }
+
+  for text in in_other_text {
+    expect parse("0:00 controller 1 {text}").steps
+      == [Step { at: 0, message: :controller(Clearance { number: 1, text }) }]
+  }
 }
 
 // What may stand next to a word, and whether it makes that part of a longer word.
@@ -236,6 +245,8 @@ fn written_clearance(number: MessageNumber, text: Str) -> (Text, Message) {
 fn Keyword.spelled(self, is_upper: Bool) -> Text {
   if is_upper { @name.upper_ascii() } else { @name }
 }
+
+// A `#` in a message.
 
 // What a `#` can have straight after it, including nothing and digits of other scripts.
 table Piece  | text: Str {
