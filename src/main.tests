@@ -63,6 +63,52 @@ test "the sample lesson" {
   expect run_tool("lesson.txt", lesson_file: lesson) == played(transcript)
 }
 
+test "a file may mix line ends, cases and spacing" {
+  file = [
+    "\u{feff}# Lesson\r\n",
+    "Windows 0:30 1:00\r",
+    "0:00\tController  1  Squawk   7000\u{b}",
+    "0:01 controller 2 REPORT POSITION\u{c}",
+    "  # note\u{85}",
+    "0:05 PILOT 1 Wilco \u{2028}",
+    "0:06 pilot 2 unable\u{2029}",
+    "0:07 pilot 3 standby",
+  ].join("")
+  transcript = """
+      0:00  #1   controller  Squawk 7000 (reply before 0:30)
+      0:01  #2   controller  REPORT POSITION (reply before 0:31)
+      0:05  #1   pilot       WILCO (accepted)
+      0:05  #1   aircraft    CARRIES OUT Squawk 7000
+      0:06  #2   pilot       UNABLE (refused)
+      0:07  #3   pilot       STANDBY (ignored: no clearance has this number)
+
+    [x] #1   accepted    Squawk 7000
+    [ ] #2   refused     REPORT POSITION
+    The aircraft carried out 1 of 2 clearances.
+    """
+  expect run_tool("lesson.txt", lesson_file: file) == played(transcript)
+}
+
+test "the largest time and number widen their columns" {
+  script = """
+    0:00 controller 0 SQUAWK 7000
+    71582788:15 controller 4294967295 REPORT POSITION
+    71582788:15 pilot 4294967295 STANDBY
+    """
+  transcript = """
+      0:00  #0   controller  SQUAWK 7000 (reply before 1:00)
+      1:00  #0   clock       TIMED OUT
+    71582788:15  #4294967295 controller  REPORT POSITION (reply before 71582789:15)
+    71582788:15  #4294967295 pilot       STANDBY (reply before 71582791:15)
+    71582791:15  #4294967295 clock       TIMED OUT
+
+    [ ] #0   timed out   SQUAWK 7000
+    [ ] #4294967295 timed out   REPORT POSITION
+    The aircraft carried out 0 of 2 clearances.
+    """
+  expect play(script) == played(transcript)
+}
+
 test "stray and lost messages are shown, and the session goes on" {
   script = """
     0:00 pilot 1 WILCO

@@ -70,3 +70,30 @@ for name, code in LIBRARIES.items():
         problems.append(f"{name}: {run}")
 
 assert not problems, "\n".join(problems)
+
+# The working library starts afresh too, which shows in its count of frames.
+FRAMES_SCENARIO = """\
+0:00 controller 1 CLIMB
+0:01 pilot 1 STANDBY
+0:02 controller 2 RING\a
+0:03 pilot 1 WILCO
+"""
+
+FRAMES_TRANSCRIPT = """\
+  0:00  #1   radio       00000000000001434c494d42dc56776d
+  0:00  #1   controller  CLIMB (reply before 1:00)
+  0:01  #1   radio       03000100000001e6e3dcc5
+  0:01  #1   pilot       STANDBY (reply before 3:00)
+  0:02  #2   controller  RING\ufffd (not sent: the encoder raised ValueError: a cockpit display can't show U+0007)
+  0:03  #1   radio       010000000000014c1ce45c
+  0:03  #1   pilot       WILCO (accepted)
+  0:03  #1   aircraft    CARRIES OUT CLIMB
+
+[x] #1   accepted    CLIMB
+[ ] #2   not sent    RING\ufffd
+The aircraft carried out 1 of 2 clearances.
+"""
+
+run = play(FRAMES_SCENARIO, options=["--frames"])
+assert (run.code, run.output) == (1, FRAMES_TRANSCRIPT), run
+assert run.log.endswith("datalink: messages lost in the encoder: 1\n"), run

@@ -8,7 +8,7 @@ with scenarios
 with Encoder = KeepsProcess {}
 
 test "levels, headings and speeds are shown with three digits" {
-  expect play("aircraft FL005 009 080") == played(
+  expect play("{each("", "# Nothing yet.\n")}aircraft FL005 009 080") == played(
     "\nThe aircraft carried out 0 of 0 clearances.\nIt ends at FL005, HEADING 009, 080 KT."
   )
 }

@@ -26,6 +26,18 @@ test "nothing is played if the scenario has a mistake" {
       "line 2: this time is earlier than the one before it",
     ),
     (
+      "0:10 controller 1 CLIMB TO FL350\r\n\r\n0:09 pilot 1 WILCO\r\n0:20 pilot 1 ROGER\r",
+      "line 3: this time is earlier than the one before it",
+    ),
+    (
+      """
+        # Lesson
+        windows 1:00 1:00
+        0:00 controller 1 CLIMB TO FL350
+        """,
+      "line 2: the STANDBY window has to be longer than the response window",
+    ),
+    (
       """
         aircraft FL310 361 280
         0:00 controller 1 CLIMB TO FL350
@@ -163,6 +175,38 @@ test "parts that only resemble a mistake are still played" {
     [x] #3   accepted    SWITCH TO FLOW CONTROL, PROCEED DIRECT TO KONAN, INCREASE SPEED TO 300 KT
     The aircraft carried out 3 of 3 clearances.
     It ends at FL350, DIRECT KONAN, 300 KT.
+    """
+  expect play(script) == played(transcript)
+}
+
+test "a misspelled part that gets through sets and replaces nothing" {
+  script = """
+    aircraft FL310 090 280
+    0:00 controller 1 CLIMB TO FL350
+    0:05 controller 2 MAINTIAN FL200
+    0:06 controller 3 DESCENT TO FL 200, FLY HEADING 270
+    0:10 pilot 2 WILCO
+    0:15 pilot 3 WILCO
+    0:20 pilot 1 WILCO
+    """
+  transcript = """
+      0:00  #1   controller  CLIMB TO FL350 (reply before 1:00)
+      0:05  #2   controller  MAINTIAN FL200 (reply before 1:05)
+      0:06  #3   controller  DESCENT TO FL 200, FLY HEADING 270 (reply before 1:06)
+      0:10  #2   pilot       WILCO (accepted)
+      0:10  #2   aircraft    CARRIES OUT MAINTIAN FL200
+      0:15  #3   pilot       WILCO (accepted)
+      0:15  #3   aircraft    CARRIES OUT DESCENT TO FL 200, FLY HEADING 270
+      0:15  #3   aircraft    NOW FL310, HEADING 270, 280 KT
+      0:20  #1   pilot       WILCO (accepted)
+      0:20  #1   aircraft    CARRIES OUT CLIMB TO FL350
+      0:20  #1   aircraft    NOW FL350, HEADING 270, 280 KT
+
+    [x] #1   accepted    CLIMB TO FL350
+    [x] #2   accepted    MAINTIAN FL200
+    [x] #3   accepted    DESCENT TO FL 200, FLY HEADING 270
+    The aircraft carried out 3 of 3 clearances.
+    It ends at FL350, HEADING 270, 280 KT.
     """
   expect play(script) == played(transcript)
 }

@@ -92,6 +92,48 @@ test "neither a RESEND nor a STANDBY takes back the time that the other gave" {
   expect play(script) == played(transcript)
 }
 
+test "a STANDBY outlasts an early RESEND, and adds no time to a late one" {
+  script = """
+    0:00 controller 1 CLIMB TO FL350
+    0:00 controller 2 SQUAWK 7000
+    0:00 controller 3 REPORT POSITION
+    0:10 pilot 1 STANDBY
+    0:50 controller 1 RESEND
+    0:50 controller 2 RESEND
+    1:00 pilot 3 STANDBY
+    1:40 controller 2 RESEND
+    2:30 controller 2 RESEND
+    2:40 pilot 1 STANDBY
+    2:40 pilot 2 STANDBY
+    2:59 pilot 1 WILCO
+    3:30 pilot 2 WILCO
+    """
+  transcript = """
+      0:00  #1   controller  CLIMB TO FL350 (reply before 1:00)
+      0:00  #2   controller  SQUAWK 7000 (reply before 1:00)
+      0:00  #3   controller  REPORT POSITION (reply before 1:00)
+      0:10  #1   pilot       STANDBY (reply before 3:00)
+      0:50  #1   controller  RESEND (reply before 3:00)
+      0:50  #2   controller  RESEND (reply before 1:50)
+      1:00  #3   clock       TIMED OUT
+      1:00  #3   pilot       STANDBY (ignored: already timed out)
+      1:40  #2   controller  RESEND (reply before 2:40)
+      2:30  #2   controller  RESEND (reply before 3:30)
+      2:40  #1   pilot       STANDBY (no change: already standing by)
+      2:40  #2   pilot       STANDBY (reply before 3:30)
+      2:59  #1   pilot       WILCO (accepted)
+      2:59  #1   aircraft    CARRIES OUT CLIMB TO FL350
+      3:30  #2   clock       TIMED OUT
+      3:30  #2   pilot       WILCO (ignored: already timed out)
+
+    [x] #1   accepted    CLIMB TO FL350
+    [ ] #2   timed out   SQUAWK 7000
+    [ ] #3   timed out   REPORT POSITION
+    The aircraft carried out 1 of 3 clearances.
+    """
+  expect play(script) == played(transcript)
+}
+
 test "a RESEND is ignored before its clearance, and at the deadline" {
   script = """
     0:00 controller 1 RESEND
