@@ -1,28 +1,28 @@
 // What the transcript and the aircraft have been told in a session. This is only for claims.
 import ./aircraft { Aircraft }
 import ./events { Event, Transcript }
-import ./messages { Clearance }
-import ./scenario { Message, Step }
+import ./messages { Clearance, Message }
+import ./scenario { Step }
 
 // A message as the transcript shows it. A reuse is a clearance whose number was already used.
 pub data Entry { at: Int, message: Message, is_lost: Bool, is_reuse: Bool = false }
 
 spec fn entry_for(at: Int, event: Event) -> Entry? {
   match event {
-    :sent(clearance, _) => Entry { at, message: :controller(clearance), is_lost: false }
+    :sent(clearance, _) => Entry { at, message: :clearance(clearance), is_lost: false }
     :number_reused(clearance) => Entry {
       at,
-      message: :controller(clearance),
+      message: :clearance(clearance),
       is_lost: false,
       is_reuse: true,
     }
-    :clearance_lost(clearance, _) => Entry { at, message: :controller(clearance), is_lost: true }
+    :clearance_lost(clearance, _) => Entry { at, message: :clearance(clearance), is_lost: true }
     :replied(reply, _) | :unknown_number(reply) => Entry {
       at,
-      message: :pilot(reply),
+      message: :reply(reply),
       is_lost: false,
     }
-    :reply_lost(reply, _, _) => Entry { at, message: :pilot(reply), is_lost: true }
+    :reply_lost(reply, _, _) => Entry { at, message: :reply(reply), is_lost: true }
     :disregarded(number, _) => Entry { at, message: :disregard(number), is_lost: false }
     :disregard_lost(number, _, _) => Entry { at, message: :disregard(number), is_lost: true }
     :resent(number, _) => Entry { at, message: :resend(number), is_lost: false }

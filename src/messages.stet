@@ -21,3 +21,10 @@ pub const resend_word: Str = "RESEND"
 
 // The number is that of the clearance that it answers.
 pub data Reply { number: MessageNumber, response: Response }
+
+// The pilot sends replies, and the controller sends the other three.
+pub type Message =
+  | clearance(Clearance)
+  | disregard(MessageNumber)
+  | resend(MessageNumber)
+  | reply(Reply)

@@ -81,7 +81,7 @@ pub fn play(script: Scenario) -> Dialogues {
     proof clock_keeps_agreement(before_clock, session, done, step.at)
     proof clock_keeps_newest(before_clock, session, done, script.steps, step.at)
     proof in_order(entries, script.steps, index)
-    proof if step.message is :pilot(reply) {
+    proof if step.message is :reply(reply) {
       wilco_is_accepted(session, entries, script.windows, step.at, reply)
       message_shows_reuse(
         session,
@@ -93,10 +93,10 @@ pub fn play(script: Scenario) -> Dialogues {
 
     spec before_message = session
     match step.message {
-      :controller(clearance) => send(edit session, step.at, clearance, script.windows)
+      :clearance(clearance) => send(edit session, step.at, clearance, script.windows)
       :disregard(number) => withdraw(edit session, step.at, number)
       :resend(number) => resend(edit session, step.at, number)
-      :pilot(reply) => receive(edit session, step.at, reply)
+      :reply(reply) => receive(edit session, step.at, reply)
     }
 
     spec entry = shown()[index]
@@ -143,7 +143,7 @@ spec fn keeps_rules_for(
 ) -> Bool {
   known = found else return rules.sending(entries, number) is none
   rules.sending(entries, number) is some(sent)
-    and sent.message == :controller(known.clearance)
+    and sent.message == :clearance(known.clearance)
     and sent.at == known.sent_at
     and known.windows == windows
     and rules.status_at(entries, windows, number, now) == known.status
@@ -210,7 +210,7 @@ fn send(edit session: Dialogues, now: Seconds, clearance: Clearance, windows: Wi
   claim shown() == [
     Entry {
       at: now,
-      message: :controller(clearance),
+      message: :clearance(clearance),
       is_lost: radio.send_clearance failed _,
       is_reuse: (old session).is_used(clearance.number),
     },
@@ -299,13 +299,13 @@ fn receive(edit session: Dialogues, now: Seconds, scripted: Reply) {
   }
 
   claim before Aircraft.carry_out(clearance) {
-    shown() == [Entry { at: now, message: :pilot(scripted), is_lost: false }]
+    shown() == [Entry { at: now, message: :reply(scripted), is_lost: false }]
       and flown().size == 0
       and (old session).by_number.get(scripted.number)?.clearance == clearance
   }
 
   claim shown()
-    == [Entry { at: now, message: :pilot(scripted), is_lost: radio.send_reply failed _ }]
+    == [Entry { at: now, message: :reply(scripted), is_lost: radio.send_reply failed _ }]
   claim if none_overdue(old session, now) { took_in(old session, session, shown()[0]) }
   claim flown() == to_fly(old session, shown()[0])
 

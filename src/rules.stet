@@ -35,7 +35,7 @@ pub spec fn status_at(
   opaque
 
   sent = try sending(entries, number)
-  :controller(clearance) = sent.message else return none
+  :clearance(clearance) = sent.message else return none
   if sent.is_lost { return :closed(:not_sent) }
 
   later = after_sending(entries, number)
@@ -60,7 +60,7 @@ pub spec fn ending(entry: Entry, clearance: Clearance) -> Outcome? {
 
 // The entry is a clearance that was sent, and sets any of the same items.
 pub spec fn replaces(entry: Entry, older: Clearance) -> Bool {
-  entry.message is :controller(newer)
+  entry.message is :clearance(newer)
     and not entry.is_lost
     and not entry.is_reuse
     and newer.changes.overlaps(older.changes)
@@ -72,18 +72,18 @@ pub spec fn shows_reuse(entries: [Entry]) -> Bool {
 
   every index in 0..entries.size {
     entries[index].is_reuse
-      == (entries[index].message is :controller(clearance)
+      == (entries[index].message is :clearance(clearance)
         and any earlier in 0..index { is_clearance(entries[earlier], clearance.number) })
   }
 }
 
 pub spec fn is_clearance(entry: Entry, number: MessageNumber) -> Bool {
-  entry.message is :controller(clearance) and clearance.number == number
+  entry.message is :clearance(clearance) and clearance.number == number
 }
 
 // A reply that was lost counts for nothing, unless it's an UNABLE.
 pub spec fn is_reply(entry: Entry, number: MessageNumber, response: Response) -> Bool {
-  entry.message == :pilot(Reply { number, response }) and (response is :unable or not entry.is_lost)
+  entry.message == :reply(Reply { number, response }) and (response is :unable or not entry.is_lost)
 }
 
 // A RESEND that was lost counts for nothing.
@@ -133,7 +133,7 @@ pub spec fn is_accepted(
 
   if not (0 <= sent < wilco < entries.size) { return false }
   number = clearance.number
-  entries[sent].message == :controller(clearance)
+  entries[sent].message == :clearance(clearance)
     and not entries[sent].is_lost
     and (every index in 0..sent { not is_clearance(entries[index], number) })
     and is_reply(entries[wilco], number, :wilco)
@@ -146,8 +146,8 @@ pub spec fn is_accepted(
 // The script has an UNABLE for this number, at any time after a clearance that has it.
 pub spec fn has_refused(steps: [Step], number: MessageNumber) -> Bool {
   any unable in 0..steps.size {
-    steps[unable].message == :pilot(Reply { number, response: :unable }) and any sent in 0..unable {
-      steps[sent].message is :controller(clearance) and clearance.number == number
+    steps[unable].message == :reply(Reply { number, response: :unable }) and any sent in 0..unable {
+      steps[sent].message is :clearance(clearance) and clearance.number == number
     }
   }
 }
@@ -156,14 +156,14 @@ pub spec fn has_refused(steps: [Step], number: MessageNumber) -> Bool {
 pub spec fn has_withdrawn(steps: [Step], number: MessageNumber) -> Bool {
   any disregard in 0..steps.size {
     steps[disregard].message == :disregard(number) and any sent in 0..disregard {
-      steps[sent].message is :controller(clearance) and clearance.number == number
+      steps[sent].message is :clearance(clearance) and clearance.number == number
     }
   }
 }
 
 // Where the script first has a clearance with this number, or its end if it has none.
 pub spec fn place(steps: [Step], number: MessageNumber) -> Int {
-  steps.find_where(step => step.message is :controller(clearance) and clearance.number == number)
+  steps.find_where(step => step.message is :clearance(clearance) and clearance.number == number)
     else steps.size
 }
 

@@ -2,16 +2,12 @@
 import ./clock
 import ./dialogue { Seconds, Windows }
 import ./flight { Changes, Flight }
-import ./messages { Clearance, MessageNumber, Reply, Response, disregard_word, resend_word }
+import ./messages {
+  Clearance, Message, MessageNumber, Reply, Response, disregard_word, resend_word,
+}
 import ./phrases
 
 const default_windows = Windows { normal: 60, standby: 180 }
-
-pub type Message =
-  | controller(Clearance)
-  | disregard(MessageNumber)
-  | resend(MessageNumber)
-  | pilot(Reply)
 
 pub data Step { at: Seconds, message: Message }
 
@@ -92,7 +88,7 @@ pub fn parse(file: [u8]) -> Scenario {
         at = parse_time(first)
         if steps.last() is some(previous) and at < previous.at { fail Problem.out_of_order }
         message = parse_message(words[1..], has_aircraft: start is not none)
-        if message is :controller(clearance) {
+        if message is :clearance(clearance) {
           if used_numbers.has(clearance.number) and has_keyword(clearance.text) {
             fail Problem.keyword_not_alone
           }
@@ -125,7 +121,7 @@ fn parse_message(words: [Str], has_aircraft: Bool) -> Message {
   speaker = words.first() else fail Problem.bad_speaker
   match speaker.lower_ascii() {
     "controller" => parse_instruction(words[1..], has_aircraft)
-    "pilot" => :pilot(parse_reply(words[1..]))
+    "pilot" => :reply(parse_reply(words[1..]))
     else => fail Problem.bad_speaker
   }
 }
@@ -138,7 +134,7 @@ fn parse_instruction(words: [Str], has_aircraft: Bool) -> Message {
   if text.equals_no_case_ascii(disregard_word) { return :disregard(number) }
   if text.equals_no_case_ascii(resend_word) { return :resend(number) }
   changes = if has_aircraft { phrases.parse_changes(text) } else { Changes {} }
-  :controller(Clearance { number, text, changes })
+  :clearance(Clearance { number, text, changes })
 }
 
 // A `#` may begin a number, as in #2 IN SEQUENCE. Any other was probably meant to begin a comment.

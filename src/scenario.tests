@@ -14,9 +14,9 @@ test "a scenario gives its windows and its steps" {
   expect scenario.steps == [
     Step {
       at: 5,
-      message: :controller(Clearance { number: 7, text: "CLIMB TO FL350 #2 IN SEQUENCE" }),
+      message: :clearance(Clearance { number: 7, text: "CLIMB TO FL350 #2 IN SEQUENCE" }),
     },
-    Step { at: 5, message: :pilot(Reply { number: 7, response: :standby }) },
+    Step { at: 5, message: :reply(Reply { number: 7, response: :standby }) },
   ]
 }
 
@@ -84,11 +84,11 @@ test "any scenario reads back as it was written" (
     text.add("# Step {index}{end.characters}")
     if reply is some(response) {
       text.add("{clock.format(at)} pilot {number} {response.word}{end.characters}")
-      steps.push(Step { at, message: :pilot(Reply { number, response }) })
+      steps.push(Step { at, message: :reply(Reply { number, response }) })
     } else {
       clearance = Clearance { number, text: "Squawk {index}" }
       text.add("{clock.format(at)} controller {number} {clearance.text}{end.characters}")
-      steps.push(Step { at, message: :controller(clearance) })
+      steps.push(Step { at, message: :clearance(clearance) })
     }
   }
 
@@ -150,9 +150,9 @@ test "a bad or second `aircraft` line is refused" {
 test "a clearance only sets something in a scenario with an `aircraft` line" {
   line = "0:00 controller 1 Climb to  FL350"
   climb = Clearance { number: 1, text: "Climb to FL350" }
-  expect parse(line).steps[0].message == :controller(climb)
+  expect parse(line).steps[0].message == :clearance(climb)
   expect parse("aircraft FL310 090 280\n{line}").steps[0].message
-    == :controller(Clearance { ..climb, changes: Changes { level: 350 } })
+    == :clearance(Clearance { ..climb, changes: Changes { level: 350 } })
 }
 
 // DISREGARD and RESEND.
@@ -172,7 +172,7 @@ test "only the word DISREGARD or RESEND by itself withdraws or resends" {
 
   for text in in_other_text {
     expect parse("0:00 controller 1 {text}").steps
-      == [Step { at: 0, message: :controller(Clearance { number: 1, text }) }]
+      == [Step { at: 0, message: :clearance(Clearance { number: 1, text }) }]
   }
 }
 
@@ -206,7 +206,7 @@ test "a DISREGARD or a RESEND for an earlier clearance is never taken for a new 
     (line, message) = written(number, said, is_upper)
     text.add("0:00 {line}\n")
     has_clearance =
-      steps.any(step => step.message is :controller(earlier) and earlier.number == number)
+      steps.any(step => step.message is :clearance(earlier) and earlier.number == number)
     if has_clearance and has_keyword_among_other_text(said) {
       expect parse(text) fails InvalidLine { line_number: index + 1, .. }
       return
@@ -228,7 +228,7 @@ fn has_keyword_among_other_text(said: Said) -> Bool {
 fn written(number: MessageNumber, said: Said, is_upper: Bool) -> (Text, Message) {
   match said {
     :clearance => written_clearance(number, "SQUAWK 7000")
-    :reply => ("pilot {number} WILCO", :pilot(Reply { number, response: :wilco }))
+    :reply => ("pilot {number} WILCO", :reply(Reply { number, response: :wilco }))
     :alone(keyword) | :keyword(:nothing, keyword, :nothing) => (
       "controller {number} {keyword.spelled(is_upper)}",
       if keyword is :disregard { :disregard(number) } else { :resend(number) },
@@ -239,7 +239,7 @@ fn written(number: MessageNumber, said: Said, is_upper: Bool) -> (Text, Message)
 }
 
 fn written_clearance(number: MessageNumber, text: Str) -> (Text, Message) {
-  ("controller {number} {text}", :controller(Clearance { number, text }))
+  ("controller {number} {text}", :clearance(Clearance { number, text }))
 }
 
 fn Keyword.spelled(self, is_upper: Bool) -> Text {
@@ -266,8 +266,7 @@ test "a message is only played if each `#` in it begins a number" (pieces: List<
   file = "{start}\n  #Any # comment #\n0:00 controller 1 {text}"
   hashes = pieces.count(piece => piece is :hash)
   if hashes == text.count("#0") + text.count("#9") {
-    expect parse(file).steps
-      == [Step { at: 0, message: :controller(Clearance { number: 1, text }) }]
+    expect parse(file).steps == [Step { at: 0, message: :clearance(Clearance { number: 1, text }) }]
   } else {
     expect parse(file) fails InvalidLine { line_number: 3, .. }
   }

@@ -35,7 +35,7 @@ spec fn took_in(earlier: Dialogues, later: Dialogues, entry: Entry) -> Bool {
             and known.sent_at == same.sent_at
             and known.windows == same.windows
             and known.last_sent_at == next_sending(same, entry)
-          none => entry.message == :controller(known.clearance)
+          none => entry.message == :clearance(known.clearance)
             and entry.at == known.sent_at
             and entry.at == known.last_sent_at
         }
@@ -65,7 +65,7 @@ proof fn message_keeps_rules(
 ) {
   require every other in entries { other.at <= entry.at }
   require keeps_rules(earlier, entries, windows, entry.at), took_in(earlier, later, entry)
-  require if entry.message is :controller(clearance) {
+  require if entry.message is :clearance(clearance) {
     earlier.is_used(clearance.number) or later.by_number.get(clearance.number)?.windows == windows
   }
 
@@ -164,7 +164,7 @@ proof fn wilco_is_accepted(
       and known.is_open_at(now) {
     any sent in 0..entries.size + 1 {
       rules.is_accepted(
-        entries + [Entry { at: now, message: :pilot(reply), is_lost: false }],
+        entries + [Entry { at: now, message: :reply(reply), is_lost: false }],
         windows,
         known.clearance,
         sent,
@@ -177,7 +177,7 @@ proof fn wilco_is_accepted(
       and session.by_number.get(reply.number) is some(known)
       and known.is_open_at(now)
       and entries.find_where(entry => rules.is_clearance(entry, reply.number)) is some(sent) {
-    spec wilco = Entry { at: now, message: :pilot(reply), is_lost: false }
+    spec wilco = Entry { at: now, message: :reply(reply), is_lost: false }
     spec later = entries[sent + 1..]
     prove now < rules.deadline(entries[sent].at, later, windows, reply.number)
     prove (later + [wilco])[..later.size] == later
@@ -189,7 +189,7 @@ proof fn wilco_is_accepted(
 
 // The clearance that this message has carried out, if any.
 spec fn to_fly(session: Dialogues, entry: Entry) -> [Clearance] {
-  :pilot(reply) = entry.message else return []
+  :reply(reply) = entry.message else return []
   known = session.by_number.get(reply.number) else return []
   is_accepted = reply.response is :wilco and not entry.is_lost and known.is_open_at(entry.at)
   if is_accepted { [known.clearance] } else { [] }
@@ -238,7 +238,7 @@ proof fn accepted_are_flown(
 proof fn message_shows_reuse(session: Dialogues, entries: [Entry], entry: Entry, windows: Windows) {
   require keeps_rules(session, entries, windows, entry.at), rules.shows_reuse(entries)
   require entry.is_reuse
-    == (entry.message is :controller(clearance) and session.is_used(clearance.number))
+    == (entry.message is :clearance(clearance) and session.is_used(clearance.number))
   claim rules.shows_reuse(entries + [entry])
 }
 
