@@ -1,7 +1,8 @@
 // Reads the levels, courses and speeds that a scenario gives. README.md lists their forms.
 import unicode
 import ./flight { Changes, Course, Flight, Heading, Item, Knots, Level }
-import ./scenario { Problem }
+import ./mistakes { Problem }
+import ./splitting { runs_of_letters_and_digits, words_between_spaces }
 
 // A part with one of these was probably meant to set something, so it has to fit a form.
 const reserved_words: List<Text> = [
@@ -49,7 +50,7 @@ pub fn parse_changes(text: Str) -> Changes {
 
 // Returns none if the part, which is in capitals, fits no form.
 fn parse_part(part: Str) -> Changes? {
-  match part.words().list() {
+  match words_between_spaces(part) {
     ["CLIMB" | "DESCEND", "TO", level] | ["MAINTAIN", level] => Changes {
       level: try parse_level(level),
     }
@@ -67,28 +68,18 @@ fn parse_part(part: Str) -> Changes? {
 // The part is in capitals. A level after TO gives away a climb or a descent whose verb is
 // misspelled.
 fn looks_like_form(part: Str) -> Bool {
-  words = words_in(part)
-  for index, word in words {
-    if reserved_words.any(reserved => reserved == word) { return true }
-    if word == "TO" and words.get(index + 1) is some(next) and looks_like_level(next) {
-      return true
-    }
+  runs = runs_of_letters_and_digits(part)
+  for index, run in runs {
+    if reserved_words.any(reserved => reserved == run) { return true }
+    if run == "TO" and runs.get(index + 1) is some(next) and looks_like_level(next) { return true }
   }
 
   false
 }
 
-fn looks_like_level(word: Str) -> Bool {
-  digits = word.strip_prefix("FL") else return false
+fn looks_like_level(run: Str) -> Bool {
+  digits = run.strip_prefix("FL") else return false
   not digits.is_empty() and digits.chars.all(c => unicode.is_digit(c))
-}
-
-// Returns the runs of letters and digits. Punctuation ends a word too, or a slip such as
-// CLIMB/MAINTAIN FL350 would be carried out and change nothing.
-pub fn words_in(text: Str) -> List<Str> {
-  unicode
-    .split_where(text, c => not (unicode.is_letter(c) or unicode.is_digit(c)))
-    .filter(word => not word.is_empty())
 }
 
 fn parse_level(word: Str) -> Level? { Level.of(try three_digits(try word.strip_prefix("FL"))) }

@@ -5,7 +5,9 @@ import ./flight { Changes, Flight }
 import ./messages {
   Clearance, Message, MessageNumber, Reply, Response, disregard_word, resend_word,
 }
+import ./mistakes { InvalidLine, Problem }
 import ./phrases
+import ./splitting { runs_of_letters_and_digits, words_between_spaces }
 
 const default_windows = Windows { normal: 60, standby: 180 }
 
@@ -24,28 +26,6 @@ pub spec fn is_in_order(steps: [Step]) -> Bool {
     every earlier in 0..later { steps[earlier].at <= steps[later].at }
   }
 }
-
-pub table Problem    | message: LogLine {
-  not_utf8           | "the line isn't UTF-8"
-  bad_time           | "expected a time in minutes and seconds, such as 1:05"
-  out_of_order       | "this time is earlier than the one before it"
-  bad_speaker        | "expected `controller` or `pilot` after the time"
-  bad_number         | "expected a message number from 0 to 4294967295"
-  no_clearance       | "expected the clearance's text after its number"
-  bad_response       | "expected just WILCO, UNABLE or STANDBY after the number"
-  bad_windows        | "expected two times, as in `windows 1:00 3:00`"
-  empty_window       | "the response window can't be 0:00"
-  short_standby      | "the STANDBY window has to be longer than the response window"
-  misplaced_windows  | "`windows` can only be given once, before the first message"
-  bad_aircraft       | "expected a level, a heading from 001 to 360 and a speed, as in `aircraft FL310 090 280`"
-  misplaced_aircraft | "`aircraft` can only be given once, before the first message"
-  unclear_part       | "a part of this clearance looks like a level, a course or a speed, but fits none of their forms"
-  item_set_twice     | "this clearance sets the level, the course or the speed twice"
-  keyword_not_alone  | "an earlier clearance has this number, so DISREGARD or RESEND has to be the whole message"
-  note_in_message    | "a `#` in a message needs a digit straight after it, and a comment needs its own line"
-}
-
-pub data InvalidLine { line_number: Int, problem: Problem }
 
 const byte_order_mark: [u8] = [0xef, 0xbb, 0xbf]
 
@@ -74,7 +54,7 @@ pub fn parse(file: [u8]) -> Scenario {
   for line in with_plain_line_ends(file.strip_prefix(byte_order_mark) else file).split('\n') {
     line_number += 1
     {
-      words = (line.utf8() else fail Problem.not_utf8).words().list()
+      words = words_between_spaces(line.utf8() else fail Problem.not_utf8)
       first = words.first() else continue
       if first.starts_with("#") { continue }
 
@@ -145,9 +125,8 @@ fn has_note(text: Str) -> Bool {
 // Under a number that's in use, such a clearance wouldn't be sent, and the one that it was meant to
 // withdraw or resend would go on as it was.
 fn has_keyword(text: Str) -> Bool {
-  phrases.words_in(text).any(
-    word => word.equals_no_case_ascii(disregard_word) or word.equals_no_case_ascii(resend_word)
-  )
+  runs_of_letters_and_digits(text)
+    .any(run => run.equals_no_case_ascii(disregard_word) or run.equals_no_case_ascii(resend_word))
 }
 
 fn parse_reply(words: [Str]) -> Reply {
