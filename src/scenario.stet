@@ -7,7 +7,7 @@ import ./messages {
 }
 import ./mistakes { InvalidLine, Problem }
 import ./phrases
-import ./splitting { runs_of_letters_and_digits, words_between_spaces }
+import ./splitting { runs_of_letters_and_digits, with_plain_line_ends, words_between_spaces }
 
 const default_windows = Windows { normal: 60, standby: 180 }
 
@@ -27,63 +27,65 @@ pub spec fn is_in_order(steps: [Step]) -> Bool {
   }
 }
 
-const byte_order_mark: [u8] = [0xef, 0xbb, 0xbf]
-
-// CR LF comes first, so that it ends just one line.
-const other_line_ends: List<Text> = [
-  "\r\n",
-  "\r",
-  "\u{b}",
-  "\u{c}",
-  "\u{85}",
-  "\u{2028}",
-  "\u{2029}",
-]
-
-// Ends every line with LF. A line end that was missed would hide the next line's message in a
-// comment or a clearance.
-fn with_plain_line_ends(file: [u8]) -> List<u8> {
-  var plain = copy file
-  for line_end in other_line_ends { plain = plain.replace(line_end, "\n") }
-  plain
-}
-
 pub fn parse(file: [u8]) -> Scenario {
-  var windows: Windows? = none, start: Flight? = none, steps = List<Step>(), line_number = 0
-  var used_numbers = Set<MessageNumber>()
-  for line in with_plain_line_ends(file.strip_prefix(byte_order_mark) else file).split('\n') {
+  var reader = Reader {}, line_number = 0
+  for line in with_plain_line_ends(file).split('\n') {
     line_number += 1
-    {
-      words = words_between_spaces(line.utf8() else fail Problem.not_utf8)
-      first = words.first() else continue
-      if first.starts_with("#") { continue }
-
-      if first.equals_no_case_ascii("windows") {
-        if windows is not none or not steps.is_empty() { fail Problem.misplaced_windows }
-        windows = parse_windows(words[1..])
-      } else if first.equals_no_case_ascii("aircraft") {
-        if start is not none or not steps.is_empty() { fail Problem.misplaced_aircraft }
-        start = phrases.parse_flight(words[1..]) else fail Problem.bad_aircraft
-      } else {
-        at = parse_time(first)
-        if steps.last() is some(previous) and at < previous.at { fail Problem.out_of_order }
-        message = parse_message(words[1..], has_aircraft: start is not none)
-        if message is :clearance(clearance) {
-          if used_numbers.has(clearance.number) and has_keyword(clearance.text) {
-            fail Problem.keyword_not_alone
-          }
-
-          used_numbers.add(clearance.number)
-        }
-
-        steps.push(Step { at, message })
-      }
-    } catch problem {
-      fail InvalidLine { line_number, problem }
-    }
+    reader.read_line(line) catch problem { fail InvalidLine { line_number, problem } }
   }
 
+  Reader { windows, start, steps, .. } = take reader
   Scenario { windows: windows else default_windows, start, steps }
+}
+
+// What the lines so far have given.
+type Reader {
+  windows: Windows? = none,
+  start: Flight? = none,
+  steps: List<Step> = [],
+  used_numbers: Set<MessageNumber> = Set(),
+}
+  claim is_in_order(@steps)
+
+fn Reader.read_line(edit self, line: [u8]) {
+  words = words_between_spaces(line.utf8() else fail Problem.not_utf8)
+  first = words.first() else return
+  if first.starts_with("#") { return }
+
+  if first.equals_no_case_ascii("windows") {
+    @read_windows(words[1..])
+  } else if first.equals_no_case_ascii("aircraft") {
+    @read_aircraft(words[1..])
+  } else {
+    @read_step(parse_time(first), words[1..])
+  }
+}
+
+fn Reader.read_windows(edit self, words: [Str]) {
+  if @windows is not none or not @steps.is_empty() { fail Problem.misplaced_windows }
+  @windows = parse_windows(words)
+}
+
+fn Reader.read_aircraft(edit self, words: [Str]) {
+  if @start is not none or not @steps.is_empty() { fail Problem.misplaced_aircraft }
+  @start = phrases.parse_flight(words) else fail Problem.bad_aircraft
+}
+
+fn Reader.read_step(edit self, at: Seconds, words: [Str]) {
+  if @steps.last() is some(previous) and at < previous.at { fail Problem.out_of_order }
+  message = parse_message(words, has_aircraft: @start is not none)
+  if message is :clearance(clearance) { @use_number_of(clearance) }
+  @steps.push(Step { at, message })
+}
+
+// Under a number that's in use, a clearance with DISREGARD or RESEND in it wouldn't be sent, and
+// the one that it was meant to withdraw or resend would go on as it was.
+fn Reader.use_number_of(edit self, clearance: Clearance) {
+  if @used_numbers.has(clearance.number) and has_keyword(clearance.text) {
+    fail Problem.keyword_not_alone
+  }
+
+  @used_numbers.add(clearance.number)
 }
 
 fn parse_time(word: Str) -> Seconds { clock.parse(word) else fail Problem.bad_time }
@@ -122,8 +124,6 @@ fn has_note(text: Str) -> Bool {
   text.split('#').list()[1..].any(after => after.get(0) is not some('0'..='9'))
 }
 
-// Under a number that's in use, such a clearance wouldn't be sent, and the one that it was meant to
-// withdraw or resend would go on as it was.
 fn has_keyword(text: Str) -> Bool {
   runs_of_letters_and_digits(text)
     .any(run => run.equals_no_case_ascii(disregard_word) or run.equals_no_case_ascii(resend_word))
