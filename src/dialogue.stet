@@ -19,6 +19,7 @@ pub type Effect =
   | extended(deadline: Int)
   | already_extended
   | already_closed(Outcome)
+  | unknown_number  // No clearance has had its number, so it has no dialogue.
 
 pub type Dialogue {
   pub readonly clearance: Clearance,

@@ -115,8 +115,7 @@ pub fn Dialogues.replace(edit self, now: Seconds, changes: Changes) -> List<Mess
   replaced
 }
 
-// Returns none if no clearance has had the reply's number.
-pub fn Dialogues.answer(edit self, now: Seconds, reply: Reply) -> Effect? {
+pub fn Dialogues.answer(edit self, now: Seconds, reply: Reply) -> Effect {
   claim (result == :accepted)
     == (reply.response is :wilco and (old self).is_open_at(reply.number, now))
   claim if (old self).is_open_at(reply.number, now) {
@@ -129,7 +128,7 @@ pub fn Dialogues.answer(edit self, now: Seconds, reply: Reply) -> Effect? {
 
   claim @only_changed(reply.number, old @by_number)
 
-  edit dialogue = @by_number.get(reply.number) else return none
+  edit dialogue = @by_number.get(reply.number) else return :unknown_number
   effect = dialogue.answer(now, reply.response)
   if effect is :extended(deadline) {
     @timers.push(Timer { deadline, number: reply.number }, rings_before)
@@ -138,23 +137,21 @@ pub fn Dialogues.answer(edit self, now: Seconds, reply: Reply) -> Effect? {
   effect
 }
 
-// Returns none if no clearance has had this number.
-pub fn Dialogues.resend(edit self, now: Seconds, number: MessageNumber) -> Effect? {
+pub fn Dialogues.resend(edit self, now: Seconds, number: MessageNumber) -> Effect {
   claim @only_changed(number, old @by_number)
 
-  edit dialogue = @by_number.get(number) else return none
+  edit dialogue = @by_number.get(number) else return :unknown_number
   effect = dialogue.resend(now)
   if effect is :extended(deadline) { @timers.push(Timer { deadline, number }, rings_before) }
   effect
 }
 
-// Returns none if no clearance has had this number.
-pub fn Dialogues.withdraw(edit self, now: Seconds, number: MessageNumber) -> Effect? {
+pub fn Dialogues.withdraw(edit self, now: Seconds, number: MessageNumber) -> Effect {
   claim (result == :withdrawn) == (old self).is_open_at(number, now)
   claim if result == :withdrawn { @by_number.get(number)?.status == :closed(:withdrawn) }
   claim @only_changed(number, old @by_number)
 
-  edit dialogue = @by_number.get(number) else return none
+  edit dialogue = @by_number.get(number) else return :unknown_number
   dialogue.withdraw(now)
 }
 

@@ -55,13 +55,13 @@ test "each dialogue that shares an item is replaced once, lowest number first" {
 
 test "a reply to an unknown number has no effect" {
   var dialogues = opened([(0, 1)])
-  expect dialogues.answer(30, Reply { number: 2, response: :wilco }) is none
+  expect dialogues.answer(30, Reply { number: 2, response: :wilco }) == :unknown_number
   expect not dialogues.is_used(2)
 }
 
 test "a resent dialogue times out once, at its last deadline, and the others keep theirs" {
   var dialogues = opened([(0, 1), (10, 2)])
   for at in [0, 30, 30] { expect dialogues.resend(u32(at), 1) == :extended(at + 60) }
-  expect dialogues.resend(30, 3) is none
+  expect dialogues.resend(30, 3) == :unknown_number
   expect dialogues.expire_all(1000) == [(70, 2), (90, 1)]
 }

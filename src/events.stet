@@ -12,11 +12,10 @@ pub type Event =
   | number_reused(Clearance)
   | clearance_lost(Clearance, Fault)
   | replied(Reply, Effect)
-  | unknown_number(Reply)
   | reply_lost(Reply, Fault, closed_dialogue: Bool)
-  | disregarded(MessageNumber, Effect?)  // It has no effect if no clearance has the number.
+  | disregarded(MessageNumber, Effect)
   | disregard_lost(MessageNumber, Fault, closed_dialogue: Bool)
-  | resent(MessageNumber, Effect?)
+  | resent(MessageNumber, Effect)
   | resend_lost(MessageNumber, Fault)
   | timed_out(MessageNumber)
   | carried_out(Clearance)

@@ -17,11 +17,7 @@ spec fn entry_for(at: Int, event: Event) -> Entry? {
       is_reuse: true,
     }
     :clearance_lost(clearance, _) => Entry { at, message: :clearance(clearance), is_lost: true }
-    :replied(reply, _) | :unknown_number(reply) => Entry {
-      at,
-      message: :reply(reply),
-      is_lost: false,
-    }
+    :replied(reply, _) => Entry { at, message: :reply(reply), is_lost: false }
     :reply_lost(reply, _, _) => Entry { at, message: :reply(reply), is_lost: true }
     :disregarded(number, _) => Entry { at, message: :disregard(number), is_lost: false }
     :disregard_lost(number, _, _) => Entry { at, message: :disregard(number), is_lost: true }

@@ -156,7 +156,7 @@ fn Recording.endings(self, number: u32) -> List<(Int, Text)> {
       :carried_out(done) if done.number == number => endings.push((at, "carried out {done.text}"))
       :replied(reply, :refused) | :reply_lost(reply, _, true) if reply.number == number =>
         endings.push((at, "refused"))
-      :disregarded(named, some(:withdrawn)) | :disregard_lost(named, _, true) if named == number =>
+      :disregarded(named, :withdrawn) | :disregard_lost(named, _, true) if named == number =>
         endings.push((at, "withdrawn"))
       :replaced(older, newer) if older == number => endings.push((at, "replaced by {newer}"))
       :timed_out(expired) if expired == number => endings.push((at, "timed out"))

@@ -318,11 +318,7 @@ fn receive(edit session: Dialogues, now: Seconds, scripted: Reply) {
 
   reply = received.reply
   Transcript.record(now, :on_air(reply.number, received.frame))
-  effect = session.answer(now, reply) else {
-    Transcript.record(now, :unknown_number(reply))
-    return
-  }
-
+  effect = session.answer(now, reply)
   Transcript.record(now, :replied(reply, effect))
   if effect is :accepted {
     answered = session.by_number.get(reply.number) else panic("the reply had a dialogue")

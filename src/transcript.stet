@@ -61,7 +61,6 @@ fn describe(event: Event) -> Text {
     :number_reused(clearance) => controller_says(clearance, "not sent: its number is already used")
     :clearance_lost(clearance, fault) => controller_says(clearance, "not sent: {fault_text(fault)}")
     :replied(reply, effect) => pilot_says(reply, effect_text(effect))
-    :unknown_number(reply) => pilot_says(reply, effect_text(none))
     :reply_lost(reply, fault, false) => pilot_says(reply, "lost: {fault_text(fault)}")
     :reply_lost(reply, fault, true) =>
       pilot_says(reply, "refused, though lost: {fault_text(fault)}")
@@ -103,9 +102,8 @@ fn pilot_says(reply: Reply, note: Str) -> Text {
   columns(reply.number, "pilot", "{reply.response.word} ({note})")
 }
 
-fn effect_text(effect: Effect?) -> Text {
-  known = effect else return "ignored: no clearance has this number"
-  match known {
+fn effect_text(effect: Effect) -> Text {
+  match effect {
     :accepted => "accepted"
     :refused => "refused"
     :withdrawn => "withdrawn"
@@ -113,6 +111,7 @@ fn effect_text(effect: Effect?) -> Text {
     :already_extended => "no change: already standing by"
     :already_closed(:not_sent) => "ignored: the clearance wasn't sent"
     :already_closed(outcome) => "ignored: already {outcome_text(outcome)}"
+    :unknown_number => "ignored: no clearance has this number"
   }
 }
 
