@@ -8,23 +8,8 @@ import ./scenario { Step }
 pub data Entry { at: Int, message: Message, is_lost: Bool, is_reuse: Bool = false }
 
 spec fn entry_for(at: Int, event: Event) -> Entry? {
-  match event {
-    :sent(clearance, _) => Entry { at, message: :clearance(clearance), is_lost: false }
-    :number_reused(clearance) => Entry {
-      at,
-      message: :clearance(clearance),
-      is_lost: false,
-      is_reuse: true,
-    }
-    :clearance_lost(clearance, _) => Entry { at, message: :clearance(clearance), is_lost: true }
-    :replied(reply, _) => Entry { at, message: :reply(reply), is_lost: false }
-    :reply_lost(reply, _, _) => Entry { at, message: :reply(reply), is_lost: true }
-    :disregarded(number, _) => Entry { at, message: :disregard(number), is_lost: false }
-    :disregard_lost(number, _, _) => Entry { at, message: :disregard(number), is_lost: true }
-    :resent(number, _) => Entry { at, message: :resend(number), is_lost: false }
-    :resend_lost(number, _) => Entry { at, message: :resend(number), is_lost: true }
-    :on_air(_, _) | :replaced(_, _) | :timed_out(_) | :carried_out(_) | :now_flying(_, _) => none
-  }
+  :said(message, fate) = event else return none
+  Entry { at, message, is_lost: fate is :lost(_, _), is_reuse: fate is :number_reused }
 }
 
 // The messages that the transcript has been given so far.

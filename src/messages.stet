@@ -28,3 +28,12 @@ pub type Message =
   | disregard(MessageNumber)
   | resend(MessageNumber)
   | reply(Reply)
+
+// The number of the clearance that it is, or that it's about.
+pub fn Message.number(self) -> MessageNumber {
+  match self {
+    :clearance(clearance) => clearance.number
+    :disregard(number) | :resend(number) => number
+    :reply(reply) => reply.number
+  }
+}

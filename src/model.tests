@@ -154,10 +154,11 @@ fn Recording.endings(self, number: u32) -> List<(Int, Text)> {
   for (at, event) in @entries {
     match event {
       :carried_out(done) if done.number == number => endings.push((at, "carried out {done.text}"))
-      :replied(reply, :refused) | :reply_lost(reply, _, true) if reply.number == number =>
-        endings.push((at, "refused"))
-      :disregarded(named, :withdrawn) | :disregard_lost(named, _, true) if named == number =>
-        endings.push((at, "withdrawn"))
+      :said(message, fate) if message.number() == number => match fate {
+        :handled(:refused) | :lost(_, some(:refused)) => endings.push((at, "refused"))
+        :handled(:withdrawn) | :lost(_, some(:withdrawn)) => endings.push((at, "withdrawn"))
+        else => {}
+      }
       :replaced(older, newer) if older == number => endings.push((at, "replaced by {newer}"))
       :timed_out(expired) if expired == number => endings.push((at, "timed out"))
       else => {}
@@ -198,7 +199,10 @@ fn check_against_model(moves: [Move], has_aircraft: Bool) {
     == Transcript.entries.count(((_, event)) => event is :carried_out(_))
   expect before Aircraft.carry_out(clearance) {
     Transcript.record(
-      event: :replied(Reply { number: clearance.number, response: :wilco }, :accepted)
+      event: :said(
+        :reply(Reply { number: clearance.number, response: :wilco }),
+        :handled(:accepted),
+      )
     ) called
   }
 }

@@ -2,7 +2,7 @@
 part proofs/rehearsal
 
 import ./aircraft { Aircraft }
-import ./dialogue { Dialogue, Seconds, Status, Windows }
+import ./dialogue { Dialogue, Outcome, Seconds, Status, Windows }
 import ./dialogues { Dialogues }
 import ./events { Transcript }
 import ./history { Entry, flown, follows, shown }
@@ -220,14 +220,14 @@ fn send(edit session: Dialogues, now: Seconds, clearance: Clearance, windows: Wi
     or session.by_number.get(clearance.number)?.windows == windows
 
   if session.is_used(clearance.number) {
-    Transcript.record(now, :number_reused(clearance))
+    Transcript.record(now, :said(:clearance(clearance), :number_reused))
     return
   }
 
   frame = radio.send_clearance(clearance) catch fault {
     // The number is used up, so that a reply to this clearance can't be taken for another's.
     session.add(Dialogue.not_sent(clearance, now, windows))
-    Transcript.record(now, :clearance_lost(clearance, fault))
+    Transcript.record(now, :said(:clearance(clearance), :lost(fault, closed_as: :not_sent)))
     return
   }
 
@@ -236,7 +236,7 @@ fn send(edit session: Dialogues, now: Seconds, clearance: Clearance, windows: Wi
   opened = Dialogue.sent(clearance, now, windows)
   session.add(opened)
   deadline = opened.deadline() else panic("a new dialogue is open")
-  Transcript.record(now, :sent(clearance, deadline))
+  Transcript.record(now, :said(:clearance(clearance), :opened(deadline)))
   for older in replaced { Transcript.record(now, :replaced(older, clearance.number)) }
 }
 
@@ -248,12 +248,13 @@ fn withdraw(edit session: Dialogues, now: Seconds, number: MessageNumber) {
   // The controller has withdrawn it, whether or not the pilot hears of it.
   effect = session.withdraw(now, number)
   frame = radio.send_clearance(Clearance { number, text: disregard_word }) catch fault {
-    Transcript.record(now, :disregard_lost(number, fault, effect == :withdrawn))
+    closed_as: Outcome? = if effect is :withdrawn { :withdrawn } else { none }
+    Transcript.record(now, :said(:disregard(number), :lost(fault, closed_as)))
     return
   }
 
   Transcript.record(now, :on_air(number, frame))
-  Transcript.record(now, :disregarded(number, effect))
+  Transcript.record(now, :said(:disregard(number), :handled(effect)))
 }
 
 fn resend(edit session: Dialogues, now: Seconds, number: MessageNumber) {
@@ -280,14 +281,14 @@ fn resend(edit session: Dialogues, now: Seconds, number: MessageNumber) {
   // Nothing is packed for a RESEND that's ignored, and one that's lost changes nothing.
   if session.by_number.get(number) is some(known) and known.status is not :closed(_) {
     frame = radio.send_clearance(known.clearance) catch fault {
-      Transcript.record(now, :resend_lost(number, fault))
+      Transcript.record(now, :said(:resend(number), :lost(fault, closed_as: none)))
       return
     }
 
     Transcript.record(now, :on_air(number, frame))
   }
 
-  Transcript.record(now, :resent(number, session.resend(now, number)))
+  Transcript.record(now, :said(:resend(number), :handled(session.resend(now, number))))
 }
 
 fn receive(edit session: Dialogues, now: Seconds, scripted: Reply) {
@@ -311,15 +312,16 @@ fn receive(edit session: Dialogues, now: Seconds, scripted: Reply) {
 
   received = radio.send_reply(scripted) catch fault {
     // The pilot has refused, whether or not the controller hears of it.
-    closed_dialogue = scripted.response is :unable and session.answer(now, scripted) == :refused
-    Transcript.record(now, :reply_lost(scripted, fault, closed_dialogue))
+    is_refused = scripted.response is :unable and session.answer(now, scripted) == :refused
+    closed_as: Outcome? = if is_refused { :refused } else { none }
+    Transcript.record(now, :said(:reply(scripted), :lost(fault, closed_as)))
     return
   }
 
   reply = received.reply
   Transcript.record(now, :on_air(reply.number, received.frame))
   effect = session.answer(now, reply)
-  Transcript.record(now, :replied(reply, effect))
+  Transcript.record(now, :said(:reply(reply), :handled(effect)))
   if effect is :accepted {
     answered = session.by_number.get(reply.number) else panic("the reply had a dialogue")
     Aircraft.carry_out(answered.clearance)

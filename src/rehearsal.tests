@@ -35,7 +35,10 @@ test "a WILCO is logged before its clearance is carried out" {
   expect carried_out() == [climb(2), climb(1)]
   expect before Aircraft.carry_out(clearance) {
     Transcript.record(
-      event: :replied(Reply { number: clearance.number, response: :wilco }, :accepted)
+      event: :said(
+        :reply(Reply { number: clearance.number, response: :wilco }),
+        :handled(:accepted),
+      )
     ) called
   }
 }
@@ -44,7 +47,10 @@ test "a timeout comes before a reply in the same second, and the clock runs on a
   _ = rehearse(["0:00 controller 1 CLIMB", "0:30 controller 2 CLIMB", "1:00 pilot 1 WILCO"])
   expect Transcript.story()[2..] == [
     (60, :timed_out(1)),
-    (60, :replied(Reply { number: 1, response: :wilco }, :already_closed(:timed_out))),
+    (
+      60,
+      :said(:reply(Reply { number: 1, response: :wilco }), :handled(:already_closed(:timed_out))),
+    ),
     (90, :timed_out(2)),
   ]
   expect Aircraft.carry_out never called
@@ -66,7 +72,7 @@ test "a lost clearance's WILCO doesn't carry out another" {
 test "a lost WILCO or STANDBY leaves its dialogue as it was" {
   for _ in 0..2 { Encoder.unpack_reply.answer_next(:failed(failure)) }
   _ = rehearse(["0:00 controller 1 CLIMB", "0:10 pilot 1 {each("WILCO", "STANDBY")}"])
-  expect Transcript.story()[1] is (10, :reply_lost(_, :raised(_), false))
+  expect Transcript.story()[1] is (10, :said(:reply(_), :lost(:raised(_), none)))
   expect Transcript.story()[2..] == [(60, :timed_out(1))]
   expect Aircraft.carry_out never called
 }
@@ -76,19 +82,20 @@ test "a clearance that the pilot refused isn't carried out, even if the UNABLE i
   session = rehearse(["0:00 controller 1 CLIMB", "0:10 pilot 1 UNABLE", "0:20 pilot 1 WILCO"])
   expect Aircraft.carry_out never called
   expect session.by_number.get(1)?.status == :closed(:refused)
-  expect Transcript.story()[1] is (10, :reply_lost(_, :raised(_), true))
+  expect Transcript.story()[1] is (10, :said(:reply(_), :lost(:raised(_), some(:refused))))
 }
 
 test "a lost UNABLE that's late closes nothing" {
   for _ in 0..2 { Encoder.unpack_reply.answer_next(:failed(failure)) }
   session = rehearse(["0:00 controller 1 CLIMB", "1:00 pilot 1 UNABLE"])
   expect session.by_number.get(1)?.status == :closed(:timed_out)
-  expect Transcript.story()[2] is (60, :reply_lost(_, :raised(_), false))
+  expect Transcript.story()[2] is (60, :said(:reply(_), :lost(:raised(_), none)))
 }
 
 test "a lost RESEND leaves its dialogue as it was" {
   Encoder.pack_clearance.answer_next(:ok([]))
   for _ in 0..2 { Encoder.pack_clearance.answer_next(:failed(failure)) }
   _ = rehearse(["0:00 controller 1 CLIMB", "0:50 controller 1 RESEND"])
-  expect Transcript.story()[1..] == [(50, :resend_lost(1, :raised("oops"))), (60, :timed_out(1))]
+  expect Transcript.story()[1..]
+    == [(50, :said(:resend(1), :lost(:raised("oops"), none))), (60, :timed_out(1))]
 }

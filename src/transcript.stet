@@ -5,9 +5,9 @@ import ./aircraft { SimulatedAircraft }
 import ./clock
 import ./dialogue { Effect, Outcome }
 import ./dialogues { Dialogues }
-import ./events { Event, Transcript }
+import ./events { Event, Fate, Transcript }
 import ./flight { Flight }
-import ./messages { Clearance, MessageNumber, Reply, disregard_word, resend_word }
+import ./messages { Message, MessageNumber, disregard_word, resend_word }
 import ./radio { Fault }
 
 pub type Printer { shows_frames: Bool, pub readonly lost_messages: Int = 0 }
@@ -16,13 +16,7 @@ pub fn Printer.new(shows_frames: Bool) -> Printer { Printer { shows_frames } }
 
 pub Printer is Transcript {
   fn record(edit self, at: Int, event: Event) {
-    if event is :clearance_lost(_, _)
-        | :reply_lost(_, _, _)
-        | :disregard_lost(_, _, _)
-        | :resend_lost(_, _) {
-      @lost_messages += 1
-    }
-
+    if event is :said(_, :lost(_, _)) { @lost_messages += 1 }
     if event is :on_air(_, _) and not @shows_frames { return }
     print("{clock.format(at).pad_start(6)}  {describe(event)}")
   }
@@ -54,23 +48,12 @@ fn columns(number: MessageNumber, label: Str, text: Str) -> Text {
 
 fn describe(event: Event) -> Text {
   match event {
+    :said(message, fate) => {
+      (speaker, words) = speaker_and_words(message)
+      columns(message.number(), speaker, "{words} ({fate_text(fate)})")
+    }
     :on_air(number, frame) => columns(number, "radio", codec.hex(frame))
-    :sent(clearance, deadline) =>
-      controller_says(clearance, "reply before {clock.format(deadline)}")
     :replaced(older, newer) => columns(older, "controller", "REPLACED BY #{newer}")
-    :number_reused(clearance) => controller_says(clearance, "not sent: its number is already used")
-    :clearance_lost(clearance, fault) => controller_says(clearance, "not sent: {fault_text(fault)}")
-    :replied(reply, effect) => pilot_says(reply, effect_text(effect))
-    :reply_lost(reply, fault, false) => pilot_says(reply, "lost: {fault_text(fault)}")
-    :reply_lost(reply, fault, true) =>
-      pilot_says(reply, "refused, though lost: {fault_text(fault)}")
-    :disregarded(number, effect) => controller_withdraws(number, effect_text(effect))
-    :disregard_lost(number, fault, false) =>
-      controller_withdraws(number, "lost: {fault_text(fault)}")
-    :disregard_lost(number, fault, true) =>
-      controller_withdraws(number, "withdrawn, though lost: {fault_text(fault)}")
-    :resent(number, effect) => controller_resends(number, effect_text(effect))
-    :resend_lost(number, fault) => controller_resends(number, "lost: {fault_text(fault)}")
     :timed_out(number) => columns(number, "clock", "TIMED OUT")
     :carried_out(clearance) => columns(clearance.number, "aircraft", "CARRIES OUT {clearance.text}")
     :now_flying(number, flight) => columns(number, "aircraft", "NOW {flight_text(flight)}")
@@ -86,20 +69,32 @@ fn flight_text(flight: Flight) -> Text {
   "FL{flight.level.zero_pad(3)}, {course}, {flight.speed.zero_pad(3)} KT"
 }
 
-fn controller_says(clearance: Clearance, note: Str) -> Text {
-  columns(clearance.number, "controller", "{clearance.text} ({note})")
+fn speaker_and_words(message: Message) -> (Str, Str) {
+  match message {
+    :clearance(clearance) => ("controller", clearance.text)
+    :disregard(_) => ("controller", disregard_word)
+    :resend(_) => ("controller", resend_word)
+    :reply(reply) => ("pilot", reply.response.word)
+  }
 }
 
-fn controller_withdraws(number: MessageNumber, note: Str) -> Text {
-  columns(number, "controller", "{disregard_word} ({note})")
+fn fate_text(fate: Fate) -> Text {
+  match fate {
+    :opened(deadline) => deadline_text(deadline)
+    :number_reused => "not sent: its number is already used"
+    :handled(effect) => effect_text(effect)
+    :lost(fault, closed_as) => "{loss_text(closed_as)}: {fault_text(fault)}"
+  }
 }
 
-fn controller_resends(number: MessageNumber, note: Str) -> Text {
-  columns(number, "controller", "{resend_word} ({note})")
-}
+fn deadline_text(deadline: Int) -> Text { "reply before {clock.format(deadline)}" }
 
-fn pilot_says(reply: Reply, note: Str) -> Text {
-  columns(reply.number, "pilot", "{reply.response.word} ({note})")
+fn loss_text(closed_as: Outcome?) -> Text {
+  match closed_as {
+    none => "lost"
+    some(:not_sent) => "not sent"
+    some(outcome) => "{outcome_text(outcome)}, though lost"
+  }
 }
 
 fn effect_text(effect: Effect) -> Text {
@@ -107,7 +102,7 @@ fn effect_text(effect: Effect) -> Text {
     :accepted => "accepted"
     :refused => "refused"
     :withdrawn => "withdrawn"
-    :extended(deadline) => "reply before {clock.format(deadline)}"
+    :extended(deadline) => deadline_text(deadline)
     :already_extended => "no change: already standing by"
     :already_closed(:not_sent) => "ignored: the clearance wasn't sent"
     :already_closed(outcome) => "ignored: already {outcome_text(outcome)}"
