@@ -8,11 +8,9 @@ import time
 
 from stet import Clearance, Reply, Response
 
-# This is after encoder.stet gives up on a call, and before it gives up on the `stop` that follows.
-_STUCK_SECONDS = 8
-
-# This is time for `stop` to be answered. If the process ended first, it would be logged as a panic.
+# encoder.stet explains these two, along with its own times that they have to fit between.
 _ANSWER_SECONDS = 0.002
+_STUCK_SECONDS = 8
 
 _stopped = threading.Event()
 

@@ -49,31 +49,19 @@ fn with_second_try<R: Copy + Owned>(encode: concurrent fn() -> R fails Fault) ->
 // Any fault may have left the library broken, so the next try starts afresh.
 fn try_once<R: Copy + Owned>(encode: concurrent fn() -> R fails Fault) -> R {
   contained(encode) catch fault {
-    restart_encoder()
+    encoder.restart()
     fail fault
   }
 }
 
-// Replaces the library's process. Loading isn't left to the next try, which has less time for it.
-fn restart_encoder() {
-  contained(() => { _ = Encoder.stop() }) catch _ {}
-
-  // If the old process outlasts this pause, the first load ends it, which only adds to the log. If
-  // the second fails too, the next try starts a process itself.
-  _ = tasks.sleep(15ms)
-  load_encoder() catch _ {
-    load_encoder() catch _ {}
-  }
-}
-
-fn load_encoder() {
-  contained(() => { _ = Encoder.load() })
-}
+// The runtime's name for the kind of panic that a broken `guarded claim` causes. Stet's manual
+// doesn't list it, so radio.tests would catch a change, as a garbled reply reported as a crash.
+const broken_claim_kind: Str = "Ensures"
 
 // A call of the encoder panics if its process dies, or if its answer breaks the guarded claim.
 fn contained<R: Copy + Owned>(encode: concurrent fn() -> R fails Fault) -> R {
   tasks.isolated(encode) catch tasks.StopReport(_) {
-    broke_claim = runtime.last_stop() is some(stop) and stop.kind == "Ensures"
+    broke_claim = runtime.last_stop() is some(stop) and stop.kind == broken_claim_kind
     fail if broke_claim { Fault.garbled } else { Fault.crashed }
   }
 }
