@@ -6,7 +6,7 @@ import signal
 import threading
 import time
 
-from stet import Clearance, Reply, Response
+from stet import Reply, Response, Sender
 
 # encoder.stet explains these two, along with its own times that they have to fit between.
 _ANSWER_SECONDS = 0.002
@@ -65,14 +65,11 @@ def load() -> None:
         os._exit(0)
 
 
-def pack_clearance(clearance: Clearance) -> bytes:
+def pack(sender: Sender, number: int, words: str) -> bytes:
     with _Turn():
-        return _session().pack_clearance(clearance.number, clearance.text)
-
-
-def pack_reply(reply: Reply) -> bytes:
-    with _Turn():
-        return _session().pack_reply(reply.number, reply.response.upper())
+        if sender is Sender.pilot:
+            return _session().pack_reply(number, words)
+        return _session().pack_clearance(number, words)
 
 
 def unpack_reply(frame: bytes, _sent: Reply) -> Reply:

@@ -1,9 +1,10 @@
 // The Python encoding library, which runs in a process of its own. encoder.py answers the port.
 import glue
 import tasks
-import ./messages { Clearance, Reply }
+import ./messages { MessageNumber, Reply }
 
 pub type Frame = List<u8>
+pub type Sender = controller | pilot
 
 // Stet can't interrupt a call or end the library's process, so that has to end itself. A restart
 // relies on the order of these five times, two of which are set in encoder.py.
@@ -29,9 +30,9 @@ pub port Encoder {
   // stopped never answers this, and ends at once.
   load() within restart_limit
 
-  pack_clearance(clearance: Clearance) within message_limit -> ok(Frame) | failed(glue.LibraryError)
-
-  pack_reply(reply: Reply) within message_limit -> ok(Frame) | failed(glue.LibraryError)
+  // The library packs the controller's words as a clearance, and the pilot's as a reply.
+  pack(sender: Sender, number: MessageNumber, words: Str) within message_limit
+    -> ok(Frame) | failed(glue.LibraryError)
 
   // `sent` is the reply that was packed into the frame. The library isn't shown it.
   unpack_reply(frame: [u8], sent: Reply) within message_limit

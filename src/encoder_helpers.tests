@@ -7,7 +7,7 @@ import ./encoder { Encoder }
 pub data KeepsProcess {}
 
 pub KeepsProcess is Encoder {
-  forward pack_clearance, pack_reply, unpack_reply
+  forward pack, unpack_reply
 
   fn stop(self) -> Encoder.stop { :ok }
 

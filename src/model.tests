@@ -137,13 +137,13 @@ fn arrange_trouble(moves: [Move], has_aircraft: Bool) {
   for index, move in moves {
     failures = Int(move.trouble)
     if move.kind is :reply(response) {
-      for _ in 0..failures { Encoder.pack_reply.answer_next(:timed_out) }
+      for _ in 0..failures { Encoder.pack.answer_next(:timed_out) }
       if move.trouble is :fails_twice { continue }
-      Encoder.pack_reply.answer_next(:ok([]))
+      Encoder.pack.answer_next(:ok([]))
       Encoder.unpack_reply.answer_next(:ok(Reply { number: move.number, response }))
     } else if is_packed(moves, index, has_aircraft) {
-      for _ in 0..failures { Encoder.pack_clearance.answer_next(:malformed) }
-      if move.trouble is not :fails_twice { Encoder.pack_clearance.answer_next(:ok([])) }
+      for _ in 0..failures { Encoder.pack.answer_next(:malformed) }
+      if move.trouble is not :fails_twice { Encoder.pack.answer_next(:ok([])) }
     }
   }
 }

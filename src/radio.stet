@@ -2,8 +2,8 @@
 // reaching the rest of the session.
 import runtime
 import tasks
-import ./encoder { Encoder, Frame }
-import ./messages { Clearance, Reply }
+import ./encoder { Encoder, Frame, Sender }
+import ./messages { Clearance, MessageNumber, Reply }
 
 // Why a message was lost.
 pub type Fault = crashed | garbled | no_answer | raised(message: Text)
@@ -11,12 +11,7 @@ pub type Fault = crashed | garbled | no_answer | raised(message: Text)
 pub data Received { frame: Frame, reply: Reply }
 
 pub fn send_clearance(clearance: Clearance) -> Frame {
-  with_second_try(() => match Encoder.pack_clearance(clearance) {
-    :ok(frame) => frame
-    :failed(error) => fail Fault.raised(error.message)
-    :malformed => fail Fault.garbled
-    :timed_out | :canceled => fail Fault.no_answer
-  })
+  with_second_try(() => pack(:controller, clearance.number, clearance.text))
 }
 
 // Packs the pilot's reply, and unpacks it at the controller's end.
@@ -25,20 +20,30 @@ pub fn send_reply(reply: Reply) -> Received {
   claim if succeeds { result.reply == reply }
 
   with_second_try(() => {
-    frame = match Encoder.pack_reply(reply) {
-      :ok(packed) => packed
-      :failed(error) => fail Fault.raised(error.message)
-      :malformed => fail Fault.garbled
-      :timed_out | :canceled => fail Fault.no_answer
-    }
-
-    match Encoder.unpack_reply(frame, reply) {
-      :ok(decoded) => Received { frame, reply: decoded }
-      :failed(error) => fail Fault.raised(error.message)
-      :malformed => fail Fault.garbled
-      :timed_out | :canceled => fail Fault.no_answer
-    }
+    frame = pack(:pilot, reply.number, reply.response.word)
+    decoded = unpack_reply(frame, reply)
+    Received { frame, reply: decoded }
   })
+}
+
+fn pack(sender: Sender, number: MessageNumber, words: Str) -> Frame {
+  match Encoder.pack(sender, number, words) {
+    :ok(frame) => frame
+    :failed(error) => fail Fault.raised(error.message)
+    :malformed => fail Fault.garbled
+    :timed_out | :canceled => fail Fault.no_answer
+  }
+}
+
+// Each operation's answer has a type of its own, so this can't share `pack`'s match. One operation
+// for both would have to wrap its arguments and its answer, which slows every message.
+fn unpack_reply(frame: [u8], sent: Reply) -> Reply {
+  match Encoder.unpack_reply(frame, sent) {
+    :ok(decoded) => decoded
+    :failed(error) => fail Fault.raised(error.message)
+    :malformed => fail Fault.garbled
+    :timed_out | :canceled => fail Fault.no_answer
+  }
 }
 
 // A fault that the message didn't cause shouldn't change the lesson, so it's tried once more.

@@ -11,11 +11,11 @@ with Encoder = KeepsProcess {}
 type CrashesOn13 {}
 
 CrashesOn13 is Encoder {
-  forward stop, load, pack_reply, unpack_reply
+  forward stop, load, unpack_reply
 
-  fn pack_clearance(self, clearance: Clearance) -> Encoder.pack_clearance {
-    if clearance.number == 13 { panic("the library's process ended") }
-    Encoder.pack_clearance(clearance)
+  fn pack(self, sender: Sender, number: MessageNumber, words: Str) -> Encoder.pack {
+    if number == 13 { panic("the library's process ended") }
+    Encoder.pack(sender, number, words)
   }
 }
 
@@ -23,7 +23,7 @@ CrashesOn13 is Encoder {
 type AlwaysDecodes { reply: Reply }
 
 AlwaysDecodes is Encoder {
-  forward stop, load, pack_clearance, pack_reply
+  forward stop, load, pack
 
   fn unpack_reply(self, _frame: [u8], _sent: Reply) -> Encoder.unpack_reply { :ok(@reply) }
 }
@@ -31,7 +31,7 @@ AlwaysDecodes is Encoder {
 test "a reply arrives as it was sent" (reply: Reply) { expect send_reply(reply).reply == reply }
 
 test "one fault doesn't lose a message" {
-  Encoder.pack_clearance.answer_next(each(:timed_out, :malformed))
+  Encoder.pack.answer_next(each(:timed_out, :malformed))
   expect not send_clearance(climb).is_empty()
 
   Encoder.unpack_reply.answer_next(:failed(glue.LibraryError { message: "IndexError" }))
@@ -40,11 +40,11 @@ test "one fault doesn't lose a message" {
 
 test "a second fault loses that message, and not the next" {
   (answer, fault) = each(
-    (Encoder.pack_reply.timed_out, Fault.no_answer),
-    (Encoder.pack_reply.malformed, Fault.garbled),
-    (Encoder.pack_reply.failed(glue.LibraryError { message: "oops" }), Fault.raised("oops")),
+    (Encoder.pack.timed_out, Fault.no_answer),
+    (Encoder.pack.malformed, Fault.garbled),
+    (Encoder.pack.failed(glue.LibraryError { message: "oops" }), Fault.raised("oops")),
   )
-  for _ in 0..2 { Encoder.pack_reply.answer_next(answer) }
+  for _ in 0..2 { Encoder.pack.answer_next(answer) }
   expect send_reply(unable) fails fault
   expect send_reply(unable).reply == unable
 }
@@ -64,12 +64,12 @@ test "a reply that's decoded with another number or response never arrives" {
 }
 
 // The claims about a session allow the radio to lose any message, so these say when it does.
-table Attempt | fault: Fault? {
-  works       | none
-  is_late     | :no_answer
-  is_canceled | :no_answer
-  is_broken   | :garbled
-  raises      | :raised("oops")
+table Attempt | packing: Encoder.pack | unpacking: Encoder.unpack_reply | fault: Fault? {
+  works       | :ok([7])              | :ok(unable)                     | none
+  is_late     | :timed_out            | :timed_out                      | :no_answer
+  is_canceled | :canceled             | :canceled                       | :no_answer
+  is_broken   | :malformed            | :malformed                      | :garbled
+  raises      | :failed(oops)         | :failed(oops)                   | :raised("oops")
 }
 
 const oops = glue.LibraryError { message: "oops" }
@@ -82,45 +82,26 @@ fn each_run_of_attempts() -> List<Attempt> {
 
 test "a clearance is lost only if both tries fail" {
   attempts = each_run_of_attempts()
-  for attempt in attempts {
-    Encoder.pack_clearance.answer_next(match attempt {
-      :works => :ok([7])
-      :is_late => :timed_out
-      :is_canceled => :canceled
-      :is_broken => :malformed
-      :raises => :failed(oops)
-    })
-  }
+  for attempt in attempts { Encoder.pack.answer_next(attempt.packing) }
 
   match attempts[attempts.size - 1].fault {
     some(fault) => expect send_clearance(climb) fails fault
     none => expect send_clearance(climb) == [7]
   }
 
-  expect Encoder.pack_clearance.calls.size == attempts.size
+  expect Encoder.pack.calls.size == attempts.size
   expect Encoder.stop.calls.size == attempts.count(attempt => attempt is not :works)
 }
 
 test "a reply is lost only if both tries fail, in packing or in unpacking" {
   attempts = each_run_of_attempts()
   for attempt in attempts {
-    is_unpacked = attempt is :works or each(false, true)
-    Encoder.pack_reply.answer_next(match if is_unpacked { Attempt.works } else { attempt } {
-      :works => :ok([7])
-      :is_late => :timed_out
-      :is_canceled => :canceled
-      :is_broken => :malformed
-      :raises => :failed(oops)
-    })
-
-    if not is_unpacked { continue }
-    Encoder.unpack_reply.answer_next(match attempt {
-      :works => :ok(unable)
-      :is_late => :timed_out
-      :is_canceled => :canceled
-      :is_broken => :malformed
-      :raises => :failed(oops)
-    })
+    if attempt is :works or each(false, true) {
+      Encoder.pack.answer_next(Attempt.works.packing)
+      Encoder.unpack_reply.answer_next(attempt.unpacking)
+    } else {
+      Encoder.pack.answer_next(attempt.packing)
+    }
   }
 
   match attempts[attempts.size - 1].fault {
@@ -128,6 +109,6 @@ test "a reply is lost only if both tries fail, in packing or in unpacking" {
     none => expect send_reply(unable) == Received { frame: [7], reply: unable }
   }
 
-  expect Encoder.pack_reply.calls.size == attempts.size
+  expect Encoder.pack.calls.size == attempts.size
   expect Encoder.stop.calls.size == attempts.count(attempt => attempt is not :works)
 }

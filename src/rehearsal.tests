@@ -59,11 +59,11 @@ test "a timeout comes before a reply in the same second, and the clock runs on a
 test "a number keeps its first clearance" {
   _ = rehearse(["0:00 controller 1 CLIMB", "0:10 controller 1 DESCEND", "0:20 pilot 1 WILCO"])
   expect carried_out() == [climb(1)]
-  expect Encoder.pack_clearance.calls.size == 1
+  expect Encoder.pack.calls.count(call => call.args.sender is :controller) == 1
 }
 
 test "a lost clearance's WILCO doesn't carry out another" {
-  for _ in 0..2 { Encoder.pack_clearance.answer_next(:failed(failure)) }
+  for _ in 0..2 { Encoder.pack.answer_next(:failed(failure)) }
   session = rehearse(["0:00 controller 1 CLIMB", "0:10 controller 1 DESCEND", "0:20 pilot 1 WILCO"])
   expect session.by_number.get(1)?.status == :closed(:not_sent)
   expect Aircraft.carry_out never called
@@ -78,7 +78,8 @@ test "a lost WILCO or STANDBY leaves its dialogue as it was" {
 }
 
 test "a clearance that the pilot refused isn't carried out, even if the UNABLE is lost" {
-  for _ in 0..2 { Encoder.pack_reply.answer_next(:failed(failure)) }
+  Encoder.pack.answer_next(:ok([]))
+  for _ in 0..2 { Encoder.pack.answer_next(:failed(failure)) }
   session = rehearse(["0:00 controller 1 CLIMB", "0:10 pilot 1 UNABLE", "0:20 pilot 1 WILCO"])
   expect Aircraft.carry_out never called
   expect session.by_number.get(1)?.status == :closed(:refused)
@@ -93,8 +94,8 @@ test "a lost UNABLE that's late closes nothing" {
 }
 
 test "a lost RESEND leaves its dialogue as it was" {
-  Encoder.pack_clearance.answer_next(:ok([]))
-  for _ in 0..2 { Encoder.pack_clearance.answer_next(:failed(failure)) }
+  Encoder.pack.answer_next(:ok([]))
+  for _ in 0..2 { Encoder.pack.answer_next(:failed(failure)) }
   _ = rehearse(["0:00 controller 1 CLIMB", "0:50 controller 1 RESEND"])
   expect Transcript.story()[1..]
     == [(50, :said(:resend(1), :lost(:raised("oops"), none))), (60, :timed_out(1))]
