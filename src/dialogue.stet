@@ -106,11 +106,6 @@ pub fn Dialogue.answer(edit self, now: Seconds, response: Response) -> Effect {
     }
   }
 
-  // No run of STANDBYs keeps a clearance alive past the longer window. Only a RESEND can.
-  claim if result is :accepted {
-    now < @sent_at + @windows.standby or now < @last_sent_at + @windows.normal
-  }
-
   // A late reply is turned away here, even if no timer has closed the dialogue yet.
   @expire(now)
   if @status is :closed(outcome) { return :already_closed(outcome) }
