@@ -1,5 +1,8 @@
 // Plays a scenario on a simulated clock, so a session takes no real time.
-part proofs/rehearsal
+//
+// This file has the code and its claims. Every spec function of this module that those claims name
+// is in terms/rehearsal.stet. proofs/rehearsal.stet only says why they hold, and can be skipped.
+part terms/rehearsal, proofs/rehearsal
 
 import ./aircraft { Aircraft }
 import ./dialogue { Dialogue, Outcome, Seconds, Status, Windows }
@@ -13,6 +16,8 @@ import ./scenario { Scenario }
 
 // Returns the session's dialogues, which are all closed by then.
 pub fn play(script: Scenario) -> Dialogues {
+  // What the aircraft carries out.
+
   // A clearance is only carried out on a WILCO in time, which is the last message shown so far.
   claim before Aircraft.carry_out(clearance) {
     any sent in 0..shown().size {
@@ -20,12 +25,15 @@ pub fn play(script: Scenario) -> Dialogues {
     }
   }
 
-  // The messages shown by then are the start of the script.
-  claim before Aircraft.carry_out(_) {
-    shown().size <= script.steps.size and follows(shown(), script.steps[..shown().size])
+  // A WILCO that arrives in time does get its clearance carried out.
+  claim every clearance: Clearance, sent: Int, wilco: Int {
+    if rules.is_accepted(shown(), script.windows, clearance, sent, wilco) { flown().has(clearance) }
   }
 
-  claim before Aircraft.carry_out(_) { rules.shows_reuse(shown()) }
+  // Nothing is carried out twice.
+  claim before Aircraft.carry_out(clearance) {
+    every earlier in flown() { earlier.number != clearance.number }
+  }
 
   // Nothing that the pilot has refused is carried out. This reads the script, so no fault of the
   // encoder can excuse it.
@@ -41,28 +49,35 @@ pub fn play(script: Scenario) -> Dialogues {
   // An older clearance never overrides a newer one. This says nothing of how they're replaced.
   claim before Aircraft.carry_out(clearance) { rules.is_newest(clearance, flown(), script.steps) }
 
-  // A WILCO that arrives in time does get its clearance carried out.
-  claim every clearance: Clearance, sent: Int, wilco: Int {
-    if rules.is_accepted(shown(), script.windows, clearance, sent, wilco) { flown().has(clearance) }
-  }
+  // How the dialogues end.
 
-  // Nothing is carried out twice.
-  claim before Aircraft.carry_out(clearance) {
-    every earlier in flown() { earlier.number != clearance.number }
-  }
-
-  // The transcript shows each of the script's messages once, in order and at its time.
-  claim follows(shown(), script.steps)
-
-  claim only_radio_loses()
-  claim rules.shows_reuse(shown())
-
-  // Every dialogue ends as the rules say, given which of those messages were lost.
+  // Every dialogue ends as the rules say, given which messages were lost.
   claim keeps_rules(result, shown(), script.windows, Int.max_value())
 
+  // Those that end as accepted are exactly those that the aircraft carried out.
   claim aircraft_agrees(result, flown())
 
+  // None is left open.
   claim every _, ended in result.by_number { ended.status is :closed(_) }
+
+  // What the transcript is given. The rules above read that, so it has to be true to the script.
+
+  // It shows each of the script's messages once, in order and at its time.
+  claim follows(shown(), script.steps)
+
+  // It shows none as lost unless the radio has failed.
+  claim only_radio_loses()
+
+  // It shows a clearance as reusing a number exactly when an earlier one had that number.
+  claim rules.shows_reuse(shown())
+
+  // Whenever the aircraft acts, the messages shown so far are the start of the script.
+  claim before Aircraft.carry_out(_) {
+    shown().size <= script.steps.size and follows(shown(), script.steps[..shown().size])
+  }
+
+  // The reuses among those are shown rightly too.
+  claim before Aircraft.carry_out(_) { rules.shows_reuse(shown()) }
 
   var session = Dialogues.new()
   for index, step in script.steps {
@@ -117,56 +132,6 @@ pub fn play(script: Scenario) -> Dialogues {
   session
 }
 
-// No message is shown as lost unless the radio has failed.
-spec fn only_radio_loses() -> Bool {
-  radio.send_clearance failed _
-    or radio.send_reply failed _
-    or every entry in shown() { not entry.is_lost }
-}
-
-// The session has a dialogue for each number's first clearance, in the state that the rules give it
-// at `now`, and no others.
-spec fn keeps_rules(session: Dialogues, entries: [Entry], windows: Windows, now: Int) -> Bool {
-  opaque
-
-  every number: MessageNumber {
-    keeps_rules_for(session.by_number.get(number), entries, windows, number, now)
-  }
-}
-
-spec fn keeps_rules_for(
-  found: Dialogue?,
-  entries: [Entry],
-  windows: Windows,
-  number: MessageNumber,
-  now: Int,
-) -> Bool {
-  known = found else return rules.sending(entries, number) is none
-  rules.sending(entries, number) is some(sent)
-    and sent.message == :clearance(known.clearance)
-    and sent.at == known.sent_at
-    and known.windows == windows
-    and rules.status_at(entries, windows, number, now) == known.status
-    and known.last_sent_at <= now
-    and if known.deadline() is some(due) {
-      due == rules.deadline(sent.at, rules.after_sending(entries, number), windows, number)
-    }
-}
-
-// The aircraft has carried out the accepted clearances, and no others.
-spec fn aircraft_agrees(session: Dialogues, done: [Clearance]) -> Bool {
-  opaque
-
-  (every clearance in done {
-    session.by_number.get(clearance.number) is some(known)
-      and known.clearance == clearance
-      and known.status == :closed(:accepted)
-  })
-    and every _, known in session.by_number {
-      known.status != :closed(:accepted) or done.has(known.clearance)
-    }
-}
-
 fn run_clock(edit session: Dialogues, until: Int) {
   // A timeout is only shown at the second in which its dialogue's window ran out.
   claim before Transcript.record(at, event) {
@@ -185,25 +150,6 @@ fn run_clock(edit session: Dialogues, until: Int) {
 
     Transcript.record(timer.deadline, :timed_out(timer.number))
   }
-}
-
-// All that has changed is that some dialogues, whose windows ran out by `now`, have timed out.
-spec fn only_timed_out(earlier: Dialogues, later: Dialogues, now: Int) -> Bool {
-  opaque
-
-  every number: MessageNumber {
-    later.by_number.get(number) == earlier.by_number.get(number)
-      or (earlier.by_number.get(number) is some(was)
-        and later.by_number.get(number) is some(known)
-        and known.is_same_sending(was)
-        and was.status is not :closed(_)
-        and not was.is_open_at(now)
-        and known.status == :closed(:timed_out))
-  }
-}
-
-spec fn none_overdue(session: Dialogues, now: Int) -> Bool {
-  every _, known in session.by_number { known.status is :closed(_) or known.is_open_at(now) }
 }
 
 fn send(edit session: Dialogues, now: Seconds, clearance: Clearance, windows: Windows) {

@@ -1,47 +1,8 @@
 // Why a session that takes one message at a time agrees with rules that read them all at once.
+// No claim in rehearsal.stet names a spec function from here.
 part of rehearsal
 
 spec fn last_time(entries: [Entry]) -> Int { entries.last()?.at else 0 }
-
-// What one message does to a dialogue that isn't overdue.
-spec fn next_status(was: Dialogue?, entry: Entry, number: MessageNumber) -> Status? {
-  known = was else {
-    if not rules.is_clearance(entry, number) { return none }
-    return if entry.is_lost { :closed(:not_sent) } else { :waiting }
-  }
-
-  if known.status is :closed(_) { return known.status }
-  if rules.ending(entry, known.clearance) is some(outcome) { return :closed(outcome) }
-  if rules.is_reply(entry, number, :standby) { return :standing_by }
-  known.status
-}
-
-// When a dialogue that isn't overdue was last sent, after one more message.
-spec fn next_sending(was: Dialogue, entry: Entry) -> Int {
-  is_resent = was.status is not :closed(_) and rules.is_resend(entry, was.clearance.number)
-  if is_resent { entry.at } else { was.last_sent_at }
-}
-
-// All that has changed is what this message does.
-spec fn took_in(earlier: Dialogues, later: Dialogues, entry: Entry) -> Bool {
-  opaque
-
-  every number: MessageNumber {
-    was = earlier.by_number.get(number)
-    later.by_number.get(number)?.status == next_status(was, entry, number)
-      and if later.by_number.get(number) is some(known) {
-        match was {
-          some(same) => known.clearance == same.clearance
-            and known.sent_at == same.sent_at
-            and known.windows == same.windows
-            and known.last_sent_at == next_sending(same, entry)
-          none => entry.message == :clearance(known.clearance)
-            and entry.at == known.sent_at
-            and entry.at == known.last_sent_at
-        }
-      }
-  }
-}
 
 proof fn clock_keeps_rules(
   earlier: Dialogues,
@@ -185,14 +146,6 @@ proof fn wilco_is_accepted(
     prove (entries + [wilco])[sent + 1..entries.size + 1] == later + [wilco]
     prove rules.is_accepted(entries + [wilco], windows, known.clearance, sent, entries.size)
   }
-}
-
-// The clearance that this message has carried out, if any.
-spec fn to_fly(session: Dialogues, entry: Entry) -> [Clearance] {
-  :reply(reply) = entry.message else return []
-  known = session.by_number.get(reply.number) else return []
-  is_accepted = reply.response is :wilco and not entry.is_lost and known.is_open_at(entry.at)
-  if is_accepted { [known.clearance] } else { [] }
 }
 
 proof fn clock_keeps_agreement(earlier: Dialogues, later: Dialogues, done: [Clearance], now: Int) {
