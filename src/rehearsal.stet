@@ -9,7 +9,7 @@ import ./dialogue { Dialogue, Outcome, Seconds, Status, Windows }
 import ./dialogues { Dialogues }
 import ./events { Transcript }
 import ./history { Entry, flown, follows, shown }
-import ./messages { Clearance, MessageNumber, Reply, disregard_word }
+import ./messages { Clearance, Message, MessageNumber, Reply, disregard_word }
 import ./radio
 import ./rules
 import ./scenario { Scenario }
@@ -81,55 +81,30 @@ pub fn play(script: Scenario) -> Dialogues {
 
   var session = Dialogues.new()
   for index, step in script.steps {
-    invariant follows(shown(), script.steps[..index])
-    invariant keeps_rules(session, shown(), script.windows, last_time(shown()))
-    invariant aircraft_agrees(session, flown())
-    invariant only_radio_loses()
-    invariant rules.shows_reuse(shown())
-    invariant open_are_newest(session, flown(), script.steps)
+    invariant has_played(progress(session), script, index) and only_radio_loses()
 
-    spec entries = shown()
-    spec done = flown()
-    spec before_clock = session
+    spec before_clock = progress(session)
     run_clock(edit session, step.at)
-    proof clock_keeps_rules(before_clock, session, entries, script.windows, step.at)
-    proof clock_keeps_agreement(before_clock, session, done, step.at)
-    proof clock_keeps_newest(before_clock, session, done, script.steps, step.at)
-    proof in_order(entries, script.steps, index)
-    proof if step.message is :reply(reply) {
-      wilco_is_accepted(session, entries, script.windows, step.at, reply)
-      message_shows_reuse(
-        session,
-        entries,
-        Entry { at: step.at, message: step.message, is_lost: false },
-        script.windows,
-      )
-    }
+    proof clock_readies_step(before_clock, session, script, index)
 
-    spec before_message = session
-    match step.message {
-      :clearance(clearance) => send(edit session, step.at, clearance, script.windows)
-      :disregard(number) => withdraw(edit session, step.at, number)
-      :resend(number) => resend(edit session, step.at, number)
-      :reply(reply) => receive(edit session, step.at, reply)
-    }
-
-    spec entry = shown()[index]
-    prove shown() == entries + [entry]
-    proof message_keeps_agreement(before_message, session, done, entry)
-    prove flown() == done + to_fly(before_message, entry)
-    proof message_keeps_rules(before_message, session, entries, entry, script.windows)
-    proof message_shows_reuse(before_message, entries, entry, script.windows)
-    proof used_are_earlier(before_message, entries, script, index)
-    proof message_keeps_newest(before_message, session, done, script.steps, index, entry)
+    spec before_message = progress(session)
+    play_message(edit session, step.at, step.message, script.windows)
+    proof message_plays_step(before_message, progress(session), script, index)
   }
 
-  spec before_clock = session
+  spec before_clock = progress(session)
   run_clock(edit session, Int.max_value())
-  proof clock_keeps_rules(before_clock, session, shown(), script.windows, Int.max_value())
-  proof clock_keeps_agreement(before_clock, session, flown(), Int.max_value())
-  proof accepted_are_flown(session, shown(), script, flown())
+  proof clock_ends_session(before_clock, session, script)
   session
+}
+
+fn play_message(edit session: Dialogues, now: Seconds, message: Message, windows: Windows) {
+  match message {
+    :clearance(clearance) => send(edit session, now, clearance, windows)
+    :disregard(number) => withdraw(edit session, now, number)
+    :resend(number) => resend(edit session, now, number)
+    :reply(reply) => receive(edit session, now, reply)
+  }
 }
 
 fn run_clock(edit session: Dialogues, until: Int) {

@@ -2,6 +2,105 @@
 // No claim in rehearsal.stet names a spec function from here.
 part of rehearsal
 
+// A session at some moment, with what the transcript and the aircraft have been told by then.
+spec data Progress { session: Dialogues, entries: List<Entry>, done: List<Clearance> }
+
+spec fn progress(session: Dialogues) -> Progress {
+  Progress { session, entries: shown(), done: flown() }
+}
+
+// The first `count` steps have been played by the rules, and the clock has run to `now`.
+spec fn has_reached(state: Progress, script: Scenario, count: Int, now: Int) -> Bool {
+  0 <= count <= script.steps.size
+    and follows(state.entries, script.steps[..count])
+    and keeps_rules(state.session, state.entries, script.windows, now)
+    and aircraft_agrees(state.session, state.done)
+    and rules.shows_reuse(state.entries)
+    and open_are_newest(state.session, state.done, script.steps)
+}
+
+spec fn has_played(state: Progress, script: Scenario, count: Int) -> Bool {
+  has_reached(state, script, count, last_time(state.entries))
+}
+
+// `play` cites the next three lemmas, and they cite the rest.
+
+proof fn clock_readies_step(earlier: Progress, later: Dialogues, script: Scenario, index: Int) {
+  require 0 <= index < script.steps.size, has_played(earlier, script, index)
+  require only_timed_out(earlier.session, later, script.steps[index].at)
+  require none_overdue(later, script.steps[index].at)
+
+  spec step = script.steps[index]
+  spec entry = Entry { at: step.at, message: step.message, is_lost: false }
+  claim has_reached(Progress { ..earlier, session: later }, script, index, step.at)
+
+  // The rest is for the moment at which the aircraft acts, which is partway through the step.
+  claim every clearance in earlier.done {
+    later.by_number.get(clearance.number)?.status == :closed(:accepted)
+  }
+
+  claim if step.message is :reply(_) { rules.shows_reuse(earlier.entries + [entry]) }
+  claim if step.message is :reply(reply) {
+    accepts_if_open(later, earlier.entries, script.windows, step.at, reply)
+  }
+
+  clock_keeps_rules(earlier.session, later, earlier.entries, script.windows, step.at)
+  clock_keeps_agreement(earlier.session, later, earlier.done, step.at)
+  clock_keeps_newest(earlier.session, later, earlier.done, script.steps, step.at)
+  in_order(earlier.entries, script.steps, index)
+  if step.message is :reply(reply) {
+    wilco_is_accepted(later, earlier.entries, script.windows, step.at, reply)
+    message_shows_reuse(later, earlier.entries, entry, script.windows)
+  }
+}
+
+proof fn message_plays_step(earlier: Progress, later: Progress, script: Scenario, index: Int) {
+  require 0 <= index < script.steps.size, index < later.entries.size
+
+  spec step = script.steps[index]
+  spec entry = later.entries[index]
+
+  require has_reached(earlier, script, index, step.at), none_overdue(earlier.session, step.at)
+  require later.entries == earlier.entries + [entry],
+    entry.at == step.at,
+    entry.message == step.message
+  require later.done == earlier.done + to_fly(earlier.session, entry)
+  require took_in(earlier.session, later.session, entry)
+  require entry.is_reuse
+    == (entry.message is :clearance(clearance) and earlier.session.is_used(clearance.number))
+  require if entry.message is :clearance(clearance) {
+    entry.is_reuse or later.session.by_number.get(clearance.number)?.windows == script.windows
+  }
+
+  claim has_played(later, script, index + 1)
+
+  in_order(earlier.entries, script.steps, index)
+  message_keeps_agreement(earlier.session, later.session, earlier.done, entry)
+  message_keeps_rules(earlier.session, later.session, earlier.entries, entry, script.windows)
+  message_shows_reuse(earlier.session, earlier.entries, entry, script.windows)
+  used_are_earlier(earlier.session, earlier.entries, script, index)
+  message_keeps_newest(earlier.session, later.session, earlier.done, script.steps, index, entry)
+}
+
+proof fn clock_ends_session(earlier: Progress, later: Dialogues, script: Scenario) {
+  spec end = Int.max_value()
+
+  require has_played(earlier, script, script.steps.size)
+  require only_timed_out(earlier.session, later, end), none_overdue(later, end)
+
+  claim keeps_rules(later, earlier.entries, script.windows, end)
+  claim aircraft_agrees(later, earlier.done)
+  claim every clearance: Clearance, sent: Int, wilco: Int {
+    if rules.is_accepted(earlier.entries, script.windows, clearance, sent, wilco) {
+      earlier.done.has(clearance)
+    }
+  }
+
+  clock_keeps_rules(earlier.session, later, earlier.entries, script.windows, end)
+  clock_keeps_agreement(earlier.session, later, earlier.done, end)
+  accepted_are_flown(later, earlier.entries, script, earlier.done)
+}
+
 spec fn last_time(entries: [Entry]) -> Int { entries.last()?.at else 0 }
 
 proof fn clock_keeps_rules(
@@ -110,17 +209,15 @@ proof fn unlapsed_are_in_time(
   }
 }
 
-// The rules' two wordings agree in one direction here, and in the other in `accepted_are_flown`.
-proof fn wilco_is_accepted(
+// If this reply is a WILCO in time, the rules call its clearance accepted once it's shown.
+spec fn accepts_if_open(
   session: Dialogues,
   entries: [Entry],
   windows: Windows,
   now: Seconds,
   reply: Reply,
-) {
-  require keeps_rules(session, entries, windows, now), every other in entries { other.at <= now }
-  require is_in_time_order(entries)
-  claim if reply.response is :wilco
+) -> Bool {
+  if reply.response is :wilco
       and session.by_number.get(reply.number) is some(known)
       and known.is_open_at(now) {
     any sent in 0..entries.size + 1 {
@@ -133,6 +230,19 @@ proof fn wilco_is_accepted(
       )
     }
   }
+}
+
+// The rules' two wordings agree in one direction here, and in the other in `accepted_are_flown`.
+proof fn wilco_is_accepted(
+  session: Dialogues,
+  entries: [Entry],
+  windows: Windows,
+  now: Seconds,
+  reply: Reply,
+) {
+  require keeps_rules(session, entries, windows, now), every other in entries { other.at <= now }
+  require is_in_time_order(entries)
+  claim accepts_if_open(session, entries, windows, now, reply)
 
   if reply.response is :wilco
       and session.by_number.get(reply.number) is some(known)
