@@ -45,12 +45,9 @@ proof fn clock_readies_step(earlier: Progress, later: Dialogues, script: Scenari
   }
 
   clock_keeps_rules(earlier.session, later, earlier.entries, script.windows, step.at)
-  clock_keeps_agreement(earlier.session, later, earlier.done, step.at)
   clock_keeps_newest(earlier.session, later, earlier.done, script.steps, step.at)
-  in_order(earlier.entries, script.steps, index)
   if step.message is :reply(reply) {
     wilco_is_accepted(later, earlier.entries, script.windows, step.at, reply)
-    message_shows_reuse(later, earlier.entries, entry, script.windows)
   }
 }
 
@@ -74,10 +71,8 @@ proof fn message_plays_step(earlier: Progress, later: Progress, script: Scenario
 
   claim has_played(later, script, index + 1)
 
-  in_order(earlier.entries, script.steps, index)
   message_keeps_agreement(earlier.session, later.session, earlier.done, entry)
   message_keeps_rules(earlier.session, later.session, earlier.entries, entry, script.windows)
-  message_shows_reuse(earlier.session, earlier.entries, entry, script.windows)
   used_are_earlier(earlier.session, earlier.entries, script, index)
   message_keeps_newest(earlier.session, later.session, earlier.done, script.steps, index, entry)
 }
@@ -96,8 +91,6 @@ proof fn clock_ends_session(earlier: Progress, later: Dialogues, script: Scenari
     }
   }
 
-  clock_keeps_rules(earlier.session, later, earlier.entries, script.windows, end)
-  clock_keeps_agreement(earlier.session, later, earlier.done, end)
   accepted_are_flown(later, earlier.entries, script, earlier.done)
 }
 
@@ -132,12 +125,6 @@ proof fn message_keeps_rules(
   claim keeps_rules(later, entries + [entry], windows, entry.at)
 
   unfold keeps_rules(earlier, entries, windows, entry.at)
-}
-
-proof fn in_order(entries: [Entry], steps: [scenario.Step], index: Int) {
-  require 0 <= index < steps.size, scenario.is_in_order(steps), follows(entries, steps[..index])
-  claim every other in entries { other.at <= steps[index].at }
-  claim is_in_time_order(entries)
 }
 
 spec fn is_in_time_order(entries: [Entry]) -> Bool {
@@ -258,14 +245,6 @@ proof fn wilco_is_accepted(
   }
 }
 
-proof fn clock_keeps_agreement(earlier: Dialogues, later: Dialogues, done: [Clearance], now: Int) {
-  require aircraft_agrees(earlier, done), only_timed_out(earlier, later, now)
-  claim aircraft_agrees(later, done)
-  claim every clearance in done {
-    later.by_number.get(clearance.number)?.status == :closed(:accepted)
-  }
-}
-
 proof fn message_keeps_agreement(
   earlier: Dialogues,
   later: Dialogues,
@@ -294,15 +273,10 @@ proof fn accepted_are_flown(
   } by {
     spec later = entries[sent + 1..]
     unlapsed_are_in_time(entries[sent].at, later, script.windows, clearance.number, wilco - sent)
+
+    // This is where the rules' two wordings meet.
     prove rules.status_at(entries, script.windows, clearance.number, end) == :closed(:accepted)
   }
-}
-
-proof fn message_shows_reuse(session: Dialogues, entries: [Entry], entry: Entry, windows: Windows) {
-  require keeps_rules(session, entries, windows, entry.at), rules.shows_reuse(entries)
-  require entry.is_reuse
-    == (entry.message is :clearance(clearance) and session.is_used(clearance.number))
-  claim rules.shows_reuse(entries + [entry])
 }
 
 // Any clearance that could still be carried out is newer than those that it would override.
