@@ -18,8 +18,7 @@ None.
 - A scenario is UTF-8. Its keywords may be in any case, and runs of spaces or tabs count as one space.
 - A line ends with LF, CR LF, CR, a vertical tab, a form feed, U+0085, U+2028 or U+2029.
 - No time may pass 71582788:15.
-- The windows are 1:00, and 3:00 after a STANDBY, unless the scenario sets others.
-- `windows` comes at most once, before the first message. The first window is at least 0:01, and the second is longer.
+- `windows` comes at most once. The first window is at least 0:01, and the second is longer.
 - With an `aircraft` line, every clearance's parts are checked as the scenario is read, even if it won't be sent. An empty part sets nothing.
 - In looking for mistakes, a word is a run of letters and digits, of any script. So the parts `CLIMB/MAINTAIN FL350` and `HIGH-SPEED EXIT` are mistakes, while `RETURN`, `SPEEDBIRD` and `RESENDING` never are.
 - The word after a TO may have punctuation before it, but not a comma, which starts another part. `TO FL5` and `TO: FL200` are mistakes, while `TO FL 200` and `TO FL200A` aren't.
@@ -28,7 +27,7 @@ None.
 ### Message numbers
 - Only a clearance uses up a number, and only clearances are in the summary. Numbers run from 0 to 4294967295, in any order.
 - A clearance that the encoder loses still uses up its number, so a reply meant for it can't carry out another.
-- A clearance that reuses a number isn't sent, and a reply for an unknown or closed dialogue is ignored. The transcript shows every message that's ignored or reuses a number, and none of them changes the exit code.
+- The transcript shows every message that's ignored or reuses a number, and none of them changes the exit code.
 
 ### Time
 - Within one second, timeouts come first, by message number, and then messages in the scenario's order. So a reply, a DISREGARD or a RESEND at the very second of the deadline is late, and a clearance sent then doesn't replace that dialogue.
@@ -40,10 +39,8 @@ None.
 - A RESEND replaces nothing, and nor does a clearance that isn't sent.
 
 ### The encoder
-- python/datalink_codec.py stands in for the school's library, with a frame layout of its own. Only src/encoder.py calls it.
 - A DISREGARD is always packed, as a clearance with that number and the text DISREGARD, even if it's then ignored.
 - A RESEND is packed as the clearance that it names, and only if that's open, so one that's ignored can't be lost.
-- A clearance, a RESEND or a DISREGARD that's packed wrongly is shown as sent, and the aircraft acts on the scenario's text.
 - A lost UNABLE or DISREGARD that had no open dialogue to close is just shown as lost.
 - The library refuses a clearance that has a control character, which the transcript shows as U+FFFD.
 - A fault in opening the library's session counts as a fault on the message that needed it.

@@ -1,4 +1,7 @@
-"""The Python side of encoder.stet, which passes each call on to the encoding library."""
+"""The Python side of encoder.stet, which passes each call on to the encoding library.
+
+Nothing else calls that library.
+"""
 
 import functools
 import os
